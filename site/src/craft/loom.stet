@@ -1,0 +1,95 @@
+// The loom, which folds a thread back and forth into cloth.
+import ./cloth { Heading, Row, joins, read_back }
+import ./dye { Shade }
+import ./thread { Thread }
+
+pub const narrowest = 87
+pub const widest = 237
+pub type Width = Int where narrowest <= it <= widest
+
+// How much thread the weaver leaves in the loop at an edge.
+pub const tightest_turn = 1
+pub const loosest_turn = 15
+pub type Turn = Int where tightest_turn <= it <= loosest_turn
+
+// `used` is how much of this thread has been woven. `rows` has the oldest first, and `cut_count`
+// rows came before those.
+pub type Loom {
+  pub readonly weft: Thread,
+  pub readonly used: Int = 0,
+  pub readonly width: Width = thread.frame_width,
+  pub readonly rows: List<Row> = [],
+  pub readonly cut_count: Int = 0,
+}
+  claim every i in 1..@rows.size { joins(@rows[i - 1], @rows[i]) }
+  claim every row in @rows { narrowest <= row.cells.size <= widest }
+
+pub fn Loom.new(take weft: Thread) -> Loom { Loom { weft } }
+
+// The number of rows that have ever been woven.
+pub fn Loom.row_count(self) -> Int { @cut_count + @rows.size }
+
+pub fn Loom.next_heading(self) -> Heading {
+  if @rows.last()?.heading == :rightward { :leftward } else { :rightward }
+}
+
+// The shuttle has to come back from where it is, so a new width waits for the left edge.
+pub fn Loom.next_width(self) -> Width {
+  claim if @next_heading() == :rightward { result == @width }
+
+  if @rows.last() is some(row) and row.heading == :rightward { row.cells.size } else { @width }
+}
+
+pub fn Loom.weave_row(edit self, turn: Turn) {
+  // The cloth gains exactly the next stretch of thread, turn and all, and the loom goes on from the
+  // end of that stretch. So nothing is skipped, repeated or put out of order.
+  spec taken = old @next_width() + turn
+  claim read_back(@rows) == read_back(old @rows) + stretch(@weft, old @used, taken)
+  claim @used == old @used + taken
+
+  // It gains one row, and those that were there stay as they were.
+  claim @rows.size == (old @rows).size + 1 and @rows[..@rows.size - 1] == old @rows
+  claim @rows[@rows.size - 1].cells.size == old @next_width()
+  claim @weft == old @weft and @width == old @width and @cut_count == old @cut_count
+
+  (heading, width) = (@next_heading(), @next_width())
+  across = @unreel(@used, width)
+  cells = if heading == :rightward { across } else { across.reversed() }
+  @rows.push(Row { heading, cells, turn: @unreel(@used + width, turn) })
+  @used += width + turn
+}
+
+fn Loom.unreel(self, from: Int, count: Size) -> List<Shade> {
+  List.filled_by(count, k => @weft.at(from + k))
+}
+
+// This much of a thread that repeats without end.
+spec fn stretch(weft: Thread, from: Int, count: Int) -> [Shade] {
+  range_list(from, from + count).map(distance => weft.shades[distance.floor_mod(thread.length)])
+}
+
+pub fn Loom.set_width(edit self, width: Width) {
+  claim identical(self, Loom { ..old self, width })
+
+  @width = width
+}
+
+// Ties a new thread to the end of the cloth, in place of what's left of the old one.
+pub fn Loom.knot_on(edit self, take weft: Thread) {
+  claim identical(self, Loom { ..old self, weft, used: 0 })
+
+  @weft = weft
+  @used = 0
+}
+
+// Cuts off the oldest rows, so that a loom can run all day in the same memory.
+pub fn Loom.keep_newest(edit self, count: Size) {
+  require count > 0
+  spec cut = max((old @rows).size - count, 0)
+  claim @rows == (old @rows)[cut..] and @cut_count == old @cut_count + cut
+  claim @weft == old @weft and @used == old @used and @width == old @width
+
+  extra = max(@rows.size - count, 0)
+  @rows.remove_range(0, extra)
+  @cut_count += extra
+}
