@@ -1,0 +1,51 @@
+import ./loom { Loom }
+import ./samples { resisted, speckled }
+
+fn widths(weft: Thread, rows: Rows) -> List<Int> {
+  find_marks(weft).filter(mark => mark.rows == rows).map(mark => Int(mark.width))
+}
+
+// A pale band every so many columns, which is centered on the posts.
+fn banded(spacing: Int) -> Thread {
+  Thread.unwind(resisted((column, _) => (column + 2) % spacing < 5))
+}
+
+test "bands every 60 ends line up wherever two rows take a multiple of 60" {
+  expect widths(banded(20), 2) == [87, 117, 147, 177, 207, 237]
+}
+
+test "bands every 90 ends line up somewhere else" {
+  expect widths(banded(30), 2) == [87, 132, 177, 222]
+}
+
+test "a lopsided design lines up at the frame's width, and makes plaid at simple fractions of it" {
+  weft = Thread.unwind(resisted((column, _) => column < 25))
+  expect widths(weft, 2) == [177]
+  expect widths(weft, 4) == [87]
+  expect widths(weft, 6) == [117, 237]
+}
+
+test "a thread of one color has no repeat to find" {
+  expect find_marks(Thread.unwind(resisted((_, _) => false))).is_empty()
+}
+
+test "random speckles line up only at the width that they were tied at" {
+  expect widths(speckled(7), 2).all(width => width == thread.frame_width)
+}
+
+// This weaves the cloth, and compares each row with the one that the mark says it will match.
+test "the cloth lines up as well as each mark says" {
+  weft = banded(20)
+  for mark in find_marks(weft) {
+    var trial = Loom(weft), same = 0
+    trial.set_width(mark.width)
+    for _ in 0..200 + mark.rows { trial.weave_row(turn_length) }
+    for row in 0..200 {
+      for end, shade in trial.rows[row].cells {
+        if shade == trial.rows[row + mark.rows].cells[end] { same += 1 }
+      }
+    }
+
+    expect (same * 100 / (200 * mark.width) - mark.percent()).abs() <= 2
+  }
+}
