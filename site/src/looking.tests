@@ -1,0 +1,52 @@
+// Helpers for tests that open the page with a GPU, and look at what it has drawn.
+import test_tabs { BrowserTab, TestColor, css, open_blank_tab, wait }
+import ./scene/loom_scene
+
+// Drawing in software is slow, so it's off except in `draw`.
+pub fn open_workshop(width: Int = 1100, height: Int = 700) -> BrowserTab {
+  tab = open_blank_tab()
+  tab.add_gpu()
+  tab.resize(width, height)
+  tab.set_frame_rate(10)
+  tab.set_gpu_drawing(false)
+  tab.visit("/")
+  wait(300ms)
+  tab
+}
+
+pub fn draw(tab: BrowserTab) {
+  tab.set_gpu_drawing(true)
+  wait(200ms)
+  tab.set_gpu_drawing(false)
+}
+
+pub type Hue = white | yellow | orange | red | green | blue | purple | brown | dark
+
+// Names a color as a person would, so that a test doesn't depend on the light or the weave.
+pub fn hue(color: TestColor) -> Hue {
+  TestColor { r, g, b, .. } = color
+  if min(r, min(g, b)) > 120 and b * 10 > r * 7 { return :white }
+  if r > g * 2 and r > b * 2 and g * 10 < b * 14 { return :red }
+  if r > 150 and g * 10 > r * 6 and b * 2 < g { return :yellow }
+  if r > 150 and b * 4 < r { return :orange }
+  if g * 10 > r * 16 and g > b { return :green }
+  if b * 10 > r * 19 and b > g { return :blue }
+  if r * 10 > g * 14 and b > r { return :purple }
+  if r > 70 and r * 10 > b * 15 { return :brown }
+  :dark
+}
+
+// The color at a point in a stage, whose x runs from `left` to `right` across its element.
+fn color_in(tab: BrowserTab, element: Str, left: F32, right: F32, x: F64, y: F64) -> TestColor {
+  (box, canvas) = (tab.bounding_box(css(element)), tab.bounding_box(css("canvas")))
+  scale = box.width / F64(right - left)
+  tab.color_at(
+    css("canvas"),
+    box.x - canvas.x + (x - F64(left)) * scale,
+    box.y - canvas.y + y * scale,
+  )
+}
+
+pub fn on_loom(tab: BrowserTab, x: F64, y: F64) -> Hue {
+  hue(color_in(tab, "#loom", loom_scene.left, loom_scene.right, x, y))
+}

@@ -1,0 +1,34 @@
+// Draws the whole workshop, from back to front.
+import browser
+import graphics as g
+import page
+import shading as s
+import ../workshop/weaver { Weaver }
+import ./cloth_map { ClothMap }
+import ./loom_scene
+import ./room
+import ./stage { Place }
+
+// Everything that's kept on the GPU. It can all be made again from the workshop.
+pub type Scene { map: ClothMap }
+
+pub fn Scene.new() -> Scene { Scene { map: ClothMap() } }
+
+pub fn Scene.draw(edit self, canvas: HTMLCanvasElement, at_work: Weaver, time: F32) {
+  loom_place = place_of("#loom", canvas) else return
+  @map.catch_up(at_work.loom)
+  g.Frame.new(canvas).render_to_screen(s.black, (edit pass) => {
+    room.draw_wall(edit pass, loom_place.canvas, time)
+    loom_scene.draw(edit pass, loom_place, at_work, @map)
+  })
+}
+
+fn place_of(selector: Str, canvas: HTMLCanvasElement) -> Place? {
+  (whole, part) = (try page.rect("canvas"), try page.rect(selector))
+  scale = F32(canvas.width) / F32(max(whole.width, 1.0))
+  Place {
+    corner: s.vec2(F32(part.x - whole.x), F32(part.y - whole.y)) * scale,
+    size: s.vec2(F32(part.width), F32(part.height)) * scale,
+    canvas: s.vec2(F32(canvas.width), F32(canvas.height)),
+  }
+}

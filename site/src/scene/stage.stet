@@ -1,0 +1,28 @@
+// The style sheet lays out the workshop, with an empty element for each thing in it. A Stage lets
+// that thing be drawn in its own units, wherever its element has ended up.
+import shading { Camera2d, Vec2, smoothstep, vec2 }
+
+// `bottom` is the element's lower edge and `pixel` is the size of one, both in the stage's units.
+pub data Stage { camera: Camera2d, bottom: F32, pixel: F32 }
+
+// An element's box in the canvas's pixels, and the size of the whole canvas.
+pub data Place { corner: Vec2, size: Vec2, canvas: Vec2 }
+
+// A stage whose x runs from `left` to `right` across the place, and whose y is 0 at its top.
+pub fn Place.stage(self, left: F32, right: F32) -> Stage {
+  pixel = (right - left) / max(@size.x, 1.0)
+  Stage {
+    camera: Camera2d { top_left: vec2(left, 0.0) - @corner * pixel, size: @canvas * pixel },
+    bottom: @size.y * pixel,
+    pixel,
+  }
+}
+
+// How much of a pixel a shape covers, if the pixel's center is this far outside it.
+pub fn coverage(outside: F32, pixel: F32) -> F32 { smoothstep(0.7 * pixel, -0.7 * pixel, outside) }
+
+// How far a point is outside a box that's centered on the origin, and has rounded corners.
+pub fn outside_box(at: Vec2, half: Vec2, rounding: F32) -> F32 {
+  (x, y) = (at.x.abs() - half.x + rounding, at.y.abs() - half.y + rounding)
+  vec2(max(x, 0.0), max(y, 0.0)).length() + min(max(x, y), 0.0) - rounding
+}

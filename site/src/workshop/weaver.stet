@@ -1,0 +1,53 @@
+// Works the loom in time: throws the shuttle at some pace, and decides how much to leave in a turn.
+import ../craft/easing
+import ../craft/loom { Loom, Turn, Width }
+import ../craft/repeats { Mark }
+import ../craft/thread { Thread }
+
+// Older rows than these are cut off.
+pub const rows_kept = 1800
+
+pub table Pace | label: Str | rows_a_second: F32 {
+  slow         | "Slow"     | 1.0
+  steady       | "Steady"   | 5.0
+  fast         | "Fast"     | 24.0
+}
+
+// A row belongs to the loom from the moment that it's thrown, and `progress` is how much of the
+// newest one has been laid, from 0.0 to 1.0. `marks` are for the thread that's on the loom.
+pub type Weaver {
+  pub readonly loom: Loom,
+  pub readonly marks: List<Mark>,
+  pub readonly progress: F32 = 0.0,
+  pub pace: Pace = :steady,
+  pub is_paused: Bool = false,
+  pub eases: Bool = true,
+}
+
+pub fn Weaver.new(take started: Loom) -> Weaver {
+  var weaver = Weaver { marks: repeats.find_marks(started.weft), loom: started }
+  weaver.throw_shuttle()
+  weaver
+}
+
+pub fn Weaver.set_width(edit self, width: Width) { @loom.set_width(width) }
+
+pub fn Weaver.step(edit self, seconds: F32) {
+  if @is_paused { return }
+  @progress += seconds * @pace.rows_a_second
+  while @progress >= 1.0 {
+    @progress -= 1.0
+    @throw_shuttle()
+  }
+}
+
+fn Weaver.throw_shuttle(edit self) {
+  @loom.weave_row(@turn_for(@loom))
+  @loom.keep_newest(rows_kept)
+}
+
+// Between the marks there's no picture to bring into line, so the thread is left to drift.
+fn Weaver.turn_for(self, weaving: Loom) -> Turn {
+  is_marked = @marks.any(mark => mark.width == weaving.next_width())
+  if @eases and is_marked { easing.next_turn(weaving) } else { thread.turn_length }
+}

@@ -1,0 +1,37 @@
+import ../craft/patterns { Pattern }
+
+fn weaving(pattern: Pattern) -> Weaver { Weaver(Loom(Thread.unwind(pattern.picture(1).dyed()))) }
+
+fn weave_for(edit weaver: Weaver, seconds: Int) {
+  for _ in 0..seconds * 16 { weaver.step(1.0 / 16.0) }
+}
+
+test "rows come at the chosen pace, and not at all during a pause" {
+  var weaver = weaving(:stars)
+  weave_for(edit weaver, 2)
+  expect weaver.loom.row_count() == 1 + 10
+  weaver.pace = :fast
+  weave_for(edit weaver, 1)
+  weaver.is_paused = true
+  weave_for(edit weaver, 5)
+  expect weaver.loom.row_count() == 1 + 10 + 24
+}
+
+test "the turns are eased at a marked width, if that's wanted" (eases: Bool) {
+  var weaver = weaving(:stars)
+  weaver.eases = eases
+  weaver.set_width(179)
+  weave_for(edit weaver, 4)
+  expect weaver.loom.rows.all(row => row.turn.size == thread.turn_length)
+
+  weaver.set_width(177)
+  weave_for(edit weaver, 6)
+  expect (easing.lead(weaver.loom) == 0) == eases
+}
+
+test "a long day's weaving keeps only the newest rows" {
+  var weaver = weaving(:stripes)
+  weaver.pace = :fast
+  weave_for(edit weaver, 100)
+  expect weaver.loom.rows.size == rows_kept and weaver.loom.row_count() == 2401
+}
