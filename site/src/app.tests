@@ -1,5 +1,5 @@
-import test_tabs { css, open_tab, wait }
-import ./looking { draw, on_loom, open_workshop }
+import test_tabs { BrowserTab, css, open_tab, wait }
+import ./looking { color_on_loom, draw, on_loom, open_workshop }
 
 with test_tabs
 
@@ -20,4 +20,23 @@ test "the loom weaves stars, from the fell downward" {
   expect on_loom(tab, 44.0, 152.0) == :green
   expect on_loom(tab, -17.0, 150.0) == :brown
   expect on_loom(tab, -35.0, 150.0) == :dark
+}
+
+// Where the shuttle's pale wood is, to the nearest ten ends.
+fn shuttle_places(tab: BrowserTab) -> List<Int> {
+  List.filled_by(21, k => k * 10 - 10).filter(x => color_on_loom(tab, F64(x), 75.3).r > 140)
+}
+
+test "the reel holds the dyed thread, and the shuttle crosses the warp" {
+  set_time_limit(2m)
+  tab = open_workshop()
+  draw(tab)
+  first = shuttle_places(tab)
+  wait(100ms)
+  draw(tab)
+  second = shuttle_places(tab)
+  expect 1 <= first.size <= 3 and 1 <= second.size <= 3 and first != second
+  expect List
+    .filled_by(11, k => on_loom(tab, -44.0 + F64(k), 48.0))
+    .any(seen => seen is :red | :purple)
 }

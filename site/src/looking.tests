@@ -47,6 +47,8 @@ fn color_in(tab: BrowserTab, element: Str, left: F32, right: F32, x: F64, y: F64
   )
 }
 
-pub fn on_loom(tab: BrowserTab, x: F64, y: F64) -> Hue {
-  hue(color_in(tab, "#loom", loom_scene.left, loom_scene.right, x, y))
+pub fn color_on_loom(tab: BrowserTab, x: F64, y: F64) -> TestColor {
+  color_in(tab, "#loom", loom_scene.left, loom_scene.right, x, y)
 }
+
+pub fn on_loom(tab: BrowserTab, x: F64, y: F64) -> Hue { hue(color_on_loom(tab, x, y)) }

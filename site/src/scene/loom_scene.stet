@@ -1,8 +1,10 @@
 // The loom. Its units are ends, with x = 0 at the cloth's left edge.
 import graphics as g
-import shading { vec2 }
+import math { tau }
+import shading { smoothstep, vec2 }
 import ../workshop/weaver { Weaver }
 import ./cloth_map { ClothMap }
+import ./shuttle { Throw }
 import ./stage { Place, Stage }
 import ./timber { Beam }
 import ./web { full_width }
@@ -16,8 +18,34 @@ pub fn draw(edit pass: g.RenderPass, place: Place, at_work: Weaver, map: ClothMa
   stage = place.stage(left, right)
   pass.camera = stage.camera
   timber.draw(edit pass, stage, frame(stage))
-  web.draw(edit pass, stage, map, at_work.progress, at_work.progress * F32(at_work.loom.width))
-  timber.draw(edit pass, stage, [top_beam])
+  throw = Throw.of(at_work)
+  web.draw(edit pass, stage, map, at_work.progress, throw.laid)
+  timber.draw(edit pass, stage, [batten(at_work), top_beam])
+  shuttle.draw(edit pass, stage, at_work.loom, throw, reel_spin(at_work))
+}
+
+// The batten swings down between throws, to beat the row in. A quick weaver has less time for it.
+fn batten(at_work: Weaver) -> Beam {
+  reach: F32 = match at_work.pace {
+    :slow => 12.5
+    :steady => 1.5
+    :fast => 0.0
+  }
+
+  y = web.fell - 16.0 + reach * smoothstep(0.14, 0.0, min(at_work.progress, 1.0 - at_work.progress))
+  Beam {
+    from: vec2(-8.0, y),
+    to: vec2(full_width + 8.0, y),
+    radius: 1.5,
+    color: timber.bamboo,
+    roundness: 1.0,
+  }
+}
+
+// The reel turns far less than it really would, since that would only be a flicker.
+fn reel_spin(at_work: Weaver) -> F32 {
+  rows_in_turn = 24
+  (F32(at_work.loom.row_count() % rows_in_turn) + at_work.progress) / F32(rows_in_turn) * tau
 }
 
 const top_beam = Beam { from: vec2(left_post - 8.0, 11.0), to: vec2(right, 11.0), radius: 8.0 }

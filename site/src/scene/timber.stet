@@ -28,10 +28,11 @@ pub fn draw(edit pass: g.RenderPass, place: Stage, beams: [Beam]) {
   )
 }
 
-// A point as x along the grain and y across it, from the beam's middle.
+// A point as x along the grain and y across it, away from the light, from the beam's middle.
 fn Beam.local(self, at: Vec2) -> Vec2 {
   (along, offset) = ((@to - @from).normalize_or_zero(), at - @from.mix(@to, 0.5))
-  vec2(offset.dot(along), offset.dot(vec2(along.y, along.x)))
+  across = along.perpendicular()
+  vec2(offset.dot(along), offset.dot(if across.x + across.y < 0.0 { -across } else { across }))
 }
 
 fn Beam.outside(self, at: Vec2) -> F32 {

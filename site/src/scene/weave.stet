@@ -60,6 +60,7 @@ fn softened(map: ClothMap, row: MappedRow, x: F32) -> Rgb {
 // A hairpin of thread. `below` is from 0.0 to 1.0 on the half that leaves the row, and from 0.0 to
 // -1.0 on the half that goes into the next.
 fn turn(map: ClothMap, row: MappedRow, beyond: F32, below: F32, pixel: F32) -> Rgba {
+  if row.width == 0.0 { return shading.transparent }
   straight = max(row.turn * 0.5 - 0.9, 0.0)
   from_crease = vec2(max(beyond - straight, 0.0) / row_height, below).length()
   along = if below > 0.0 { beyond } else { row.turn - beyond }
