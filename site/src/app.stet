@@ -2,6 +2,8 @@
 import browser
 import gpu
 import graphics
+import widgets/tooltips
+import ./loom_panel { LoomPanel }
 import ./scene/scene { Scene }
 import ./studio
 
@@ -40,13 +42,14 @@ task play {
 }
 
 view Page() {
-  <main>
+  <main class="dark">
     <canvas
       role="img"
       aria-label="A loom, weaving a dyed thread into cloth"
       on.mount={@screen = element}
     ></canvas>
-    <div id="loom"></div>
+    <LoomPanel/>
+    <tooltips.Tooltips/>
     if @has_gpu == false { <p class="alert danger">"This page needs WebGPU."</p> }
   </main>
 }

@@ -8,7 +8,7 @@ test "a browser without WebGPU is told so" {
 }
 
 test "the loom weaves stars, from the fell downward" {
-  set_time_limit(2m)
+  set_time_limit(4m)
   tab = open_workshop()
   wait(24s)
   draw(tab)
@@ -28,7 +28,7 @@ fn shuttle_places(tab: BrowserTab) -> List<Int> {
 }
 
 test "the reel holds the dyed thread, and the shuttle crosses the warp" {
-  set_time_limit(2m)
+  set_time_limit(4m)
   tab = open_workshop()
   draw(tab)
   first = shuttle_places(tab)

@@ -2,8 +2,19 @@
 import ./craft/loom { Loom }
 import ./craft/patterns { Pattern }
 import ./craft/thread { Thread }
-import ./workshop/weaver { Weaver }
+import ./workshop/weaver { Pace, Weaver }
 
 pub var at_loom = Weaver(Loom(Thread.unwind(Pattern.stars.picture(0).dyed())))
 
 pub fn step(seconds: F32) { @at_loom.step(seconds) }
+
+// A width beyond the loom's is taken as the nearest that it has.
+pub fn set_width(ends: Int) { @at_loom.set_width(ends.clamp(loom.narrowest, loom.widest)) }
+
+pub fn nudge(by: Int) { set_width(@at_loom.loom.width + by) }
+
+pub fn set_pace(pace: Pace) { @at_loom.pace = pace }
+
+pub fn toggle_pause() { @at_loom.is_paused = not @at_loom.is_paused }
+
+pub fn set_easing(eases: Bool) { @at_loom.eases = eases }

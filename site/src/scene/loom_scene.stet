@@ -4,6 +4,7 @@ import math { tau }
 import shading { smoothstep, vec2 }
 import ../workshop/weaver { Weaver }
 import ./cloth_map { ClothMap }
+import ./gauge
 import ./shuttle { Throw }
 import ./stage { Place, Stage }
 import ./timber { Beam }
@@ -19,8 +20,11 @@ pub fn draw(edit pass: g.RenderPass, place: Place, at_work: Weaver, map: ClothMa
   pass.camera = stage.camera
   timber.draw(edit pass, stage, frame(stage))
   throw = Throw.of(at_work)
-  web.draw(edit pass, stage, map, at_work.progress, throw.laid)
+  web.draw_warp(edit pass, stage)
+  gauge.draw_threads(edit pass, stage, at_work.marks, at_work.loom.width)
+  web.draw_cloth(edit pass, stage, map, at_work.progress, throw.laid)
   timber.draw(edit pass, stage, [batten(at_work), top_beam])
+  gauge.draw_scale(edit pass, stage)
   shuttle.draw(edit pass, stage, at_work.loom, throw, reel_spin(at_work))
 }
 

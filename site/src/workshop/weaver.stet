@@ -41,6 +41,8 @@ pub fn Weaver.step(edit self, seconds: F32) {
   }
 }
 
+pub fn Weaver.is_easing(self) -> Bool { @turn_for(@loom) != thread.turn_length }
+
 fn Weaver.throw_shuttle(edit self) {
   @loom.weave_row(@turn_for(@loom))
   @loom.keep_newest(rows_kept)

@@ -1,0 +1,123 @@
+// The controls on the loom and under it.
+import icons { Icon }
+import ./craft/loom
+import ./craft/repeats { Mark }
+import ./scene/loom_scene
+import ./studio
+import ./workshop/weaver { Pace }
+
+live width = studio.at_loom.loom.width
+live marks = studio.at_loom.marks
+
+pub view LoomPanel() {
+  <section class="weaving" aria-label="The loom">
+    <div id="loom">
+      <Gauge/>
+    </div>
+    <Controls/>
+    <p class="report">{report(@width, @marks, studio.at_loom.is_easing())}</p>
+  </section>
+}
+
+// How far across the loom's element this many ends is, as a percentage.
+fn percent_across(ends: Int) -> F32 {
+  (F32(ends) - loom_scene.left) / (loom_scene.right - loom_scene.left) * 100.0
+}
+
+view Gauge() {
+  <div
+    class="slider"
+    style.left="{percent_across(loom.narrowest)}%"
+    style.right="{100.0 - percent_across(loom.widest)}%"
+  >
+    <input
+      type="range"
+      aria-label="Width"
+      min={loom.narrowest}
+      max={loom.widest}
+      value={Int(@width)}
+      on.input={studio.set_width(value)}
+    />
+  </div>
+  for mark in @marks key mark.width {
+    <button
+      class="tag rows-{mark.rows}"
+      style.left="{percent_across(mark.width)}%"
+      aria-label="Weave {mark.width} ends wide"
+      aria-pressed={mark.width == @width}
+      data-tip={describe(mark)}
+      on.click={studio.set_width(mark.width)}
+    >
+      "{mark.width}"
+    </button>
+  }
+}
+
+view Controls() {
+  live is_paused = studio.at_loom.is_paused
+
+  <div class="controls">
+    <button
+      class="icon"
+      aria-label={if @is_paused { "Weave" } else { "Pause" }}
+      on.click={studio.toggle_pause()}
+    >
+      <Icon name={if @is_paused { icons.play } else { icons.pause }}/>
+    </button>
+    <div class="segmented" role="group" aria-label="Pace">
+      for pace in Pace.all {
+        <button aria-pressed={pace == studio.at_loom.pace} on.click={studio.set_pace(pace)}>
+          {pace.label}
+        </button>
+      }
+    </div>
+    <div class="stepper">
+      <button
+        class="icon"
+        aria-label="Narrower"
+        disabled={@width == loom.narrowest}
+        on.click={studio.nudge(-1)}
+      >
+        <Icon name={icons.minus}/>
+      </button>
+      <span><b>"{@width}"</b>" ends wide"</span>
+      <button
+        class="icon"
+        aria-label="Wider"
+        disabled={@width == loom.widest}
+        on.click={studio.nudge(1)}
+      >
+        <Icon name={icons.plus}/>
+      </button>
+    </div>
+    <label data-tip="At a marked width, tighten or loosen the turns until the rows are in line">
+      <input
+        type="checkbox"
+        role="switch"
+        checked={studio.at_loom.eases}
+        on.change={studio.set_easing(checked)}
+      />
+      "Ease the turns"
+    </label>
+  </div>
+}
+
+fn describe(mark: Mark) -> Text {
+  "{mark.percent()}% of the thread repeats after {mark.repeat} ends, which is {mark.rows} rows."
+}
+
+fn report(chosen: Int, found: [Mark], is_easing: Bool) -> Text {
+  nearest = found.min_by(mark => (mark.width - chosen).abs())
+    else return "No repeat stands out in this thread, so the loom has no marks."
+  if nearest.width != chosen {
+    gap = (chosen - nearest.width).abs().with_noun("end", "ends")
+    side = if chosen > nearest.width { "wider" } else { "narrower" }
+    return "Drifting: {gap} {side} than the mark at {nearest.width}."
+  }
+
+  if is_easing {
+    return "Easing the turns at the edges, to bring the rows into line."
+  }
+
+  "{if nearest.rows == 2 { "Lined up" } else { "Plaid" }}: {describe(nearest)}"
+}
