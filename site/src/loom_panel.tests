@@ -45,3 +45,20 @@ test "each mark has a colored warp thread, right under its tag" {
     expect if is_solid { seen.r > seen.b + 70 } else { seen.b > seen.r + 30 }
   }
 }
+
+test "a new width shows at once as a ghost on the warp, which then fades" {
+  set_time_limit(4m)
+  tab = open_workshop()
+  tab.click("Pause")
+  draw(tab)
+  bare = color_on_loom(tab, 135.0, 76.0)
+  tab.click("Weave 222 ends wide")
+  draw(tab)
+  expect color_on_loom(tab, 135.0, 76.0).r > bare.r + 25
+
+  tab.click("Weave")
+  wait(7s)
+  tab.click("Pause")
+  draw(tab)
+  expect (color_on_loom(tab, 135.0, 56.0).r - bare.r).abs() < 25
+}

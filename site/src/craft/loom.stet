@@ -82,6 +82,20 @@ pub fn Loom.knot_on(edit self, take weft: Thread) {
   @used = 0
 }
 
+// A loom that will go on just as this one would, for trying things out. It has only the last row.
+pub fn Loom.twin(self) -> Loom {
+  claim result.next_heading() == @next_heading() and result.next_width() == @next_width()
+
+  first = max(@rows.size - 1, 0)
+  Loom {
+    weft: @weft,
+    used: @used,
+    width: @width,
+    rows: @rows[first..],
+    cut_count: @cut_count + first,
+  }
+}
+
 // Cuts off the oldest rows, so that a loom can run all day in the same memory.
 pub fn Loom.keep_newest(edit self, count: Size) {
   require count > 0

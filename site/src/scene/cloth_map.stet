@@ -26,6 +26,9 @@ pub fn ClothMap.catch_up(edit self, woven: Loom) {
   (@row_count, @kept) = (woven.row_count(), woven.rows.size)
 }
 
+// These go just ahead of the newest row, where they have ages below zero.
+pub fn ClothMap.write_forecast(self, rows: [Row]) { @write(@row_count, rows) }
+
 fn ClothMap.write(self, first: Int, rows: [Row]) {
   top = first % ring_rows
   before_wrap = min(rows.size, ring_rows - top)

@@ -21,12 +21,19 @@ pub fn draw(edit pass: g.RenderPass, place: Place, at_work: Weaver, map: ClothMa
   timber.draw(edit pass, stage, frame(stage))
   throw = Throw.of(at_work)
   web.draw_warp(edit pass, stage)
+  if forecast_strength(at_work) > 0.0 {
+    web.draw_forecast(edit pass, stage, map, at_work.progress, forecast_strength(at_work))
+  }
+
   gauge.draw_threads(edit pass, stage, at_work.marks, at_work.loom.width)
   web.draw_cloth(edit pass, stage, map, at_work.progress, throw.laid)
   timber.draw(edit pass, stage, [batten(at_work), top_beam])
   gauge.draw_scale(edit pass, stage)
   shuttle.draw(edit pass, stage, at_work.loom, throw, reel_spin(at_work))
 }
+
+// For a few seconds after the width changes, the loom shows what will come of it.
+pub fn forecast_strength(at_work: Weaver) -> F32 { smoothstep(6.0, 3.5, at_work.since_resized) }
 
 // The batten swings down between throws, to beat the row in. A quick weaver has less time for it.
 fn batten(at_work: Weaver) -> Beam {

@@ -8,6 +8,7 @@ import ./cloth_map { ClothMap }
 import ./loom_scene
 import ./room
 import ./stage { Place }
+import ./web
 
 // Everything that's kept on the GPU. It can all be made again from the workshop.
 pub type Scene { map: ClothMap }
@@ -17,6 +18,10 @@ pub fn Scene.new() -> Scene { Scene { map: ClothMap() } }
 pub fn Scene.draw(edit self, canvas: HTMLCanvasElement, at_work: Weaver, time: F32) {
   loom_place = place_of("#loom", canvas) else return
   @map.catch_up(at_work.loom)
+  if loom_scene.forecast_strength(at_work) > 0.0 {
+    @map.write_forecast(at_work.forecast(web.forecast_rows))
+  }
+
   g.Frame.new(canvas).render_to_screen(s.black, (edit pass) => {
     room.draw_wall(edit pass, loom_place.canvas, time)
     loom_scene.draw(edit pass, loom_place, at_work, @map)

@@ -1,4 +1,5 @@
 // Works the loom in time: throws the shuttle at some pace, and decides how much to leave in a turn.
+import ../craft/cloth { Row }
 import ../craft/easing
 import ../craft/loom { Loom, Turn, Width }
 import ../craft/repeats { Mark }
@@ -15,10 +16,12 @@ pub table Pace | label: Str | rows_a_second: F32 {
 
 // A row belongs to the loom from the moment that it's thrown, and `progress` is how much of the
 // newest one has been laid, from 0.0 to 1.0. `marks` are for the thread that's on the loom.
+// `since_resized` is in seconds of weaving.
 pub type Weaver {
   pub readonly loom: Loom,
   pub readonly marks: List<Mark>,
   pub readonly progress: F32 = 0.0,
+  pub readonly since_resized: F32 = 60.0,
   pub pace: Pace = :steady,
   pub is_paused: Bool = false,
   pub eases: Bool = true,
@@ -30,10 +33,21 @@ pub fn Weaver.new(take started: Loom) -> Weaver {
   weaver
 }
 
-pub fn Weaver.set_width(edit self, width: Width) { @loom.set_width(width) }
+pub fn Weaver.set_width(edit self, width: Width) {
+  @loom.set_width(width)
+  @since_resized = 0.0
+}
+
+// The next rows, as they'll be woven if nothing is changed.
+pub fn Weaver.forecast(self, count: Size) -> List<Row> {
+  var trial = @loom.twin()
+  for _ in 0..count { trial.weave_row(@turn_for(trial)) }
+  trial.rows[trial.rows.size - count..]
+}
 
 pub fn Weaver.step(edit self, seconds: F32) {
   if @is_paused { return }
+  @since_resized += seconds
   @progress += seconds * @pace.rows_a_second
   while @progress >= 1.0 {
     @progress -= 1.0

@@ -35,3 +35,13 @@ test "a long day's weaving keeps only the newest rows" {
   weave_for(edit weaver, 100)
   expect weaver.loom.rows.size == rows_kept and weaver.loom.row_count() == 2401
 }
+
+test "the forecast is what's then woven, drifting or easing" {
+  var weaver = weaving(:lozenges)
+  for width in [179, 147, 177] {
+    weaver.set_width(width)
+    (coming, first) = (weaver.forecast(15), weaver.loom.rows.size)
+    weave_for(edit weaver, 3)
+    expect weaver.loom.rows[first..] == coming
+  }
+}
