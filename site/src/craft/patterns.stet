@@ -52,7 +52,7 @@ table ink(letter: u8) -> Shade {
 }
 
 // Counts from 0 up to `far` and back down, over and over.
-fn bounce(steps: Int, far: Int) -> Int { far - (steps % (2 * far) - far).abs() }
+pub fn bounce(steps: Int, far: Int) -> Int { far - (steps % (2 * far) - far).abs() }
 
 // Mirrors a motif both ways, about its edges.
 fn quartered(motif: [Str]) -> Picture {
