@@ -3,6 +3,7 @@ import browser
 import gpu
 import graphics
 import widgets/tooltips
+import ./bench_panel { BenchPanel }
 import ./loom_panel { LoomPanel }
 import ./scene/scene { Scene }
 import ./studio
@@ -37,7 +38,7 @@ task play {
     time += seconds
     studio.step(F32(seconds))
     graphics.resize_to_display(canvas)
-    picture.draw(canvas, studio.at_loom, F32(time))
+    picture.draw(canvas, studio.at_bench, bench_panel.aim, studio.at_loom, F32(time))
   }
 }
 
@@ -45,9 +46,15 @@ view Page() {
   <main class="dark">
     <canvas
       role="img"
-      aria-label="A loom, weaving a dyed thread into cloth"
+      aria-label="A workshop, with a skein on a tying frame and a loom that weaves it into cloth"
       on.mount={@screen = element}
     ></canvas>
+    <section class="dyeing" aria-label="The dyer's bench">
+      <header>
+        <h1>"Dyed Before It's Woven"</h1>
+      </header>
+      <BenchPanel/>
+    </section>
     <LoomPanel/>
     <tooltips.Tooltips/>
     if @has_gpu == false { <p class="alert danger">"This page needs WebGPU."</p> }

@@ -1,5 +1,6 @@
 // Helpers for tests that open the page with a GPU, and look at what it has drawn.
 import test_tabs { BrowserTab, TestColor, css, open_blank_tab, wait }
+import ./scene/bench_scene
 import ./scene/loom_scene
 
 // Drawing in software is slow, so it's off except in `draw`.
@@ -49,6 +50,26 @@ fn color_in(tab: BrowserTab, element: Str, left: F32, right: F32, x: F64, y: F64
 
 pub fn color_on_loom(tab: BrowserTab, x: F64, y: F64) -> TestColor {
   color_in(tab, "#loom", loom_scene.left, loom_scene.right, x, y)
+}
+
+pub fn on_bench(tab: BrowserTab, x: F64, y: F64) -> Hue {
+  hue(color_in(tab, "#bench", bench_scene.left, bench_scene.right, x, y))
+}
+
+// The hues along the middle of one spot of the skein.
+pub fn on_spot(tab: BrowserTab, column: Int, bundle: Int) -> List<Hue> {
+  y = F64(bench_scene.skein_top) + F64(31 - bundle) * 4.0 + 1.8
+  [0.6, 1.5, 2.4].map(along => on_bench(tab, F64(column) * 3.0 + along, y))
+}
+
+// Drags along one bundle.
+pub fn stroke(tab: BrowserTab, from_column: Int, to_column: Int, bundle: Int) {
+  box = tab.bounding_box(css("#skein"))
+  y = (31.5 - F64(bundle)) / 32.0 * box.height
+  tab.point_at(css("#skein"), (F64(from_column) + 0.5) / 61.0 * box.width, y)
+  tab.pointer_down()
+  tab.point_at(css("#skein"), (F64(to_column) + 0.5) / 61.0 * box.width, y)
+  tab.pointer_up()
 }
 
 pub fn on_loom(tab: BrowserTab, x: F64, y: F64) -> Hue { hue(color_on_loom(tab, x, y)) }

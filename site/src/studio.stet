@@ -1,12 +1,32 @@
 // The page's state, and everything that can be done to it.
 import ./craft/loom { Loom }
 import ./craft/patterns { Pattern }
+import ./craft/skein { Spot }
 import ./craft/thread { Thread }
+import ./workshop/bench { Bench }
 import ./workshop/weaver { Pace, Weaver }
 
 pub var at_loom = Weaver(Loom(Thread.unwind(Pattern.stars.picture(0).dyed())))
+pub var at_bench = Bench()
 
-pub fn step(seconds: F32) { @at_loom.step(seconds) }
+pub fn step(seconds: F32) {
+  @at_bench.step(seconds)
+  @at_loom.step(seconds)
+}
+
+// ## At the bench
+
+pub fn begin_stroke() { @at_bench.begin_stroke() }
+
+pub fn set_ties(spots: [Spot], is_tied: Bool) { @at_bench.set_ties(spots, is_tied) }
+
+pub fn cut_ties() { @at_bench.cut_ties() }
+
+pub fn start_afresh() { @at_bench.start_afresh() }
+
+pub fn undo() { @at_bench.undo() }
+
+// ## At the loom
 
 // A width beyond the loom's is taken as the nearest that it has.
 pub fn set_width(ends: Int) { @at_loom.set_width(ends.clamp(loom.narrowest, loom.widest)) }

@@ -3,7 +3,10 @@ import browser
 import graphics as g
 import page
 import shading as s
+import ../craft/skein { Spot }
+import ../workshop/bench { Bench }
 import ../workshop/weaver { Weaver }
+import ./bench_scene
 import ./cloth_map { ClothMap }
 import ./loom_scene
 import ./room
@@ -15,8 +18,9 @@ pub type Scene { map: ClothMap }
 
 pub fn Scene.new() -> Scene { Scene { map: ClothMap() } }
 
-pub fn Scene.draw(edit self, canvas: HTMLCanvasElement, at_work: Weaver, time: F32) {
+pub fn Scene.draw(edit self, canvas: HTMLCanvasElement, at_bench: Bench, aim: [Spot], at_work: Weaver, time: F32) {
   loom_place = place_of("#loom", canvas) else return
+  bench_place = place_of("#bench", canvas) else return
   @map.catch_up(at_work.loom)
   if loom_scene.forecast_strength(at_work) > 0.0 {
     @map.write_forecast(at_work.forecast(web.forecast_rows))
@@ -24,6 +28,7 @@ pub fn Scene.draw(edit self, canvas: HTMLCanvasElement, at_work: Weaver, time: F
 
   g.Frame.new(canvas).render_to_screen(s.black, (edit pass) => {
     room.draw_wall(edit pass, loom_place.canvas, time)
+    bench_scene.draw(edit pass, bench_place, at_bench, aim)
     loom_scene.draw(edit pass, loom_place, at_work, @map)
   })
 }

@@ -1,0 +1,15 @@
+.toolbar { display: flex; flex-wrap: wrap; align-items: center; justify-content: center; gap: 8px; }
+.toolbar select { width: auto; }
+
+/* The bench is 219 ends by 250, and as large as fits. --end turns the scene's units into lengths. */
+.bench-room { flex: 1; min-height: 0; container-type: size; display: grid; place-items: center; }
+#bench {
+  --end: min(100cqw / 219, 100cqh / 250);
+  position: relative; width: calc(219 * var(--end)); height: calc(250 * var(--end));
+}
+
+#skein {
+  position: absolute; left: calc(18 * var(--end)); top: calc(22 * var(--end));
+  width: calc(183 * var(--end)); height: calc(128 * var(--end));
+  cursor: crosshair; touch-action: none; user-select: none;
+}

@@ -1,0 +1,92 @@
+// The controls for tying and dyeing.
+import icons { Icon }
+import ./studio
+import ./workshop/brush { Brush, Fold, Touch }
+
+pub view BenchPanel() {
+  <Tools/>
+  <div class="bench-room">
+    <div id="bench">
+      <SkeinSurface/>
+    </div>
+  </div>
+  <Actions/>
+}
+
+var tool = Brush {}
+
+// Where the pointer last was on the skein, and whether it's held down.
+var pointer: Touch? = none
+var is_stroking = false
+
+// The spots that a touch would change, for the scene to light up.
+pub live aim = if @pointer is some(at) and not @is_stroking { @tool.covers(at, at) } else { [] }
+
+fn touch_of(event: PointerEvent) -> Touch {
+  Touch.at(event.x / max(event.width, 1.0), event.y / max(event.height, 1.0))
+}
+
+fn press(event: PointerEvent) {
+  if event.button != 0 { return }
+  (@pointer, @is_stroking) = (touch_of(event), true)
+  studio.begin_stroke()
+  follow(event)
+}
+
+fn follow(event: PointerEvent) {
+  to = touch_of(event)
+  if @is_stroking {
+    studio.set_ties(@tool.covers(@pointer else to, to), @tool.is_tying)
+  }
+
+  @pointer = to
+}
+
+fn release() { (@pointer, @is_stroking) = (none, false) }
+
+view SkeinSurface() {
+  <div
+    id="skein"
+    role="img"
+    aria-label="The skein. Drag across it to tie it off."
+    on.pointerdown={press(event)}
+    on.pointermove={follow(event)}
+    on.pointerup={release()}
+    on.pointercancel={release()}
+    on.pointerleave={release()}
+  ></div>
+}
+
+view Tools() {
+  <div class="toolbar">
+    <div class="segmented" role="group" aria-label="Tool">
+      <button aria-pressed={@tool.is_tying} on.click={@tool.is_tying = true}>"Tie"</button>
+      <button aria-pressed={not @tool.is_tying} on.click={@tool.is_tying = false}>"Untie"</button>
+    </div>
+    <div class="segmented" role="group" aria-label="Size">
+      <button aria-pressed={not @tool.is_broad} on.click={@tool.is_broad = false}>"Fine"</button>
+      <button aria-pressed={@tool.is_broad} on.click={@tool.is_broad = true}>"Broad"</button>
+    </div>
+    <select aria-label="Fold" value={edit @tool.fold}>
+      for fold in Fold.all { <option value={fold.name}>{fold.label}</option> }
+    </select>
+  </div>
+}
+
+view Actions() {
+  live has_ties = studio.at_bench.work.ties.has(true)
+
+  <div class="toolbar">
+    <button
+      class="icon"
+      aria-label="Undo"
+      data-tip="Undo"
+      disabled={not studio.at_bench.can_undo()}
+      on.click={studio.undo()}
+    >
+      <Icon name={icons.undo_2}/>
+    </button>
+    <button on.click={studio.start_afresh()}>"New skein"</button>
+    <button disabled={not @has_ties} on.click={studio.cut_ties()}>"Cut the ties"</button>
+  </div>
+}
