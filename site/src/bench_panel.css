@@ -13,3 +13,15 @@
   width: calc(183 * var(--end)); height: calc(128 * var(--end));
   cursor: crosshair; touch-action: none; user-select: none;
 }
+
+/* Each button lies over a jar that the scene draws. */
+.jars {
+  position: absolute; left: calc(13.5 * var(--end)); top: calc(198 * var(--end));
+  width: calc(192 * var(--end)); height: calc(53 * var(--end));
+  display: grid; grid-template-columns: repeat(4, minmax(0, 1fr));
+}
+.jars button {
+  display: flex; align-items: end; justify-content: center; height: 100%; padding: 0; opacity: 1;
+  border-radius: 12px; font-weight: 600; color: #f6ecd6; text-shadow: 0 1px 3px #000;
+}
+.jars button:hover { background: radial-gradient(closest-side, #fff3, #fff0); }

@@ -1,5 +1,6 @@
 // The controls for tying and dyeing.
 import icons { Icon }
+import ./craft/dye { Dye }
 import ./studio
 import ./workshop/brush { Brush, Fold, Touch }
 
@@ -8,6 +9,7 @@ pub view BenchPanel() {
   <div class="bench-room">
     <div id="bench">
       <SkeinSurface/>
+      <Jars/>
     </div>
   </div>
   <Actions/>
@@ -19,8 +21,14 @@ var tool = Brush {}
 var pointer: Touch? = none
 var is_stroking = false
 
+live is_dipping = studio.at_bench.is_dipping()
+
 // The spots that a touch would change, for the scene to light up.
-pub live aim = if @pointer is some(at) and not @is_stroking { @tool.covers(at, at) } else { [] }
+pub live aim = if @pointer is some(at) and not @is_stroking and not @is_dipping {
+  @tool.covers(at, at)
+} else {
+  []
+}
 
 fn touch_of(event: PointerEvent) -> Touch {
   Touch.at(event.x / max(event.width, 1.0), event.y / max(event.height, 1.0))
@@ -55,6 +63,21 @@ view SkeinSurface() {
     on.pointercancel={release()}
     on.pointerleave={release()}
   ></div>
+}
+
+view Jars() {
+  <div class="jars">
+    for bath in Dye.all {
+      <button
+        class="plain"
+        aria-label="Dip in {bath.name}"
+        aria-disabled={@is_dipping}
+        on.click={studio.dip(bath)}
+      >
+        {bath.label}
+      </button>
+    }
+  </div>
 }
 
 view Tools() {

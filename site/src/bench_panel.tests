@@ -1,5 +1,5 @@
-import test_tabs
-import ./looking { draw, on_spot, open_workshop, stroke }
+import test_tabs { css, wait }
+import ./looking { Hue, draw, hue, on_bench, on_spot, open_workshop, stroke }
 
 with test_tabs
 
@@ -22,4 +22,38 @@ test "a stroke wraps the skein where it's made and in its mirror image, and can 
   expect tab.is_disabled("Cut the ties")
   tab.click("Undo")
   expect tab.is_enabled("Cut the ties")
+}
+
+test "the frame goes into the vat, and comes up dyed wherever it wasn't tied" {
+  set_time_limit(4m)
+  tab = open_workshop()
+  tab.type("Fold", "No fold")
+  stroke(tab, 5, 20, 25)
+  tab.click("Dip in marigold")
+  wait(900ms)
+  draw(tab)
+  expect on_spot(tab, 58, 2).all(seen => seen is :dark | :brown)
+  expect on_bench(tab, 90.0, 186.0) is :yellow | :orange
+
+  wait(2s)
+  stroke(tab, 30, 50, 8)
+  tab.click("Dip in indigo")
+  wait(7s)
+  tab.click("Cut the ties")
+  draw(tab)
+  expect on_spot(tab, 12, 25)[1] == :white
+  expect on_spot(tab, 40, 8)[1] == :yellow
+  expect on_spot(tab, 12, 8)[1] == :green
+  expect on_bench(tab, 90.0, 186.0) == :blue
+}
+
+test "each jar's button lies over that dye" {
+  set_time_limit(4m)
+  tab = open_workshop()
+  draw(tab)
+  for (name, color) in [("marigold", Hue.yellow), ("madder", Hue.red), ("indigo", Hue.blue)] {
+    jar = tab.bounding_box("Dip in {name}")
+    expect hue(tab.color_at(css("canvas"), jar.x + jar.width / 2.0, jar.y + jar.height * 0.19))
+      == color
+  }
 }

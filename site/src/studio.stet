@@ -1,4 +1,5 @@
 // The page's state, and everything that can be done to it.
+import ./craft/dye { Dye }
 import ./craft/loom { Loom }
 import ./craft/patterns { Pattern }
 import ./craft/skein { Spot }
@@ -19,6 +20,8 @@ pub fn step(seconds: F32) {
 pub fn begin_stroke() { @at_bench.begin_stroke() }
 
 pub fn set_ties(spots: [Spot], is_tied: Bool) { @at_bench.set_ties(spots, is_tied) }
+
+pub fn dip(bath: Dye) { @at_bench.dip(bath) }
 
 pub fn cut_ties() { @at_bench.cut_ties() }
 

@@ -19,14 +19,21 @@ pub data SpotLook { color: Rgb, tied: F32, aimed_at: F32 }
 pub fn draw(edit pass: g.RenderPass, place: Stage, corner: Vec2, looks: [SpotLook], wetness: F32) {
   spots = gpu.Buffer.of(looks)
   area = Quad.rectangle(corner + size / 2.0, size, 0.0)
-  pass.draw_quads(gpu.Buffer.of([area]), :premultiplied, quad => quad, (pixel, _) => {
-    at = pixel.position_2d() - corner
-    color_at(spots.items(), vec2(at.x, size.y - at.y) / spot_size, wetness, place.pixel)
-  })
+  pass.draw_quads(
+    gpu.Buffer.of([area]),
+    :premultiplied,
+    quad => quad,
+    (pixel, _) => {
+      at = pixel.position_2d() - corner
+      color_at(spots.items(), vec2(at.x, size.y - at.y) / spot_size, wetness, place.pixel)
+    },
+  )
 }
 
 fn look_at(spots: [SpotLook], x: F32, y: F32) -> SpotLook {
-  spots[skein.spot_at(x.to_int_clamped(0, skein.columns - 1), y.to_int_clamped(0, skein.bundles - 1))]
+  spots[
+    skein.spot_at(x.to_int_clamped(0, skein.columns - 1), y.to_int_clamped(0, skein.bundles - 1))
+  ]
 }
 
 // `at` is in columns and bundles.
@@ -39,7 +46,12 @@ fn color_at(spots: [SpotLook], at: Vec2, wetness: F32, pixel: F32) -> Rgba {
   covered = coverage((across.abs() - 1.0) * half_height * spot_size.y, pixel)
 
   fibers = noise(vec2(at.x * 0.12, s.floor(at.y) * 9.0 + across * 2.2))
-  dyed = if here.tied > 0.0 { here.color } else { look_at(spots, at.x + (fibers - 0.5) * 0.6, at.y).color }
+  dyed = if here.tied > 0.0 {
+    here.color
+  } else {
+    look_at(spots, at.x + (fibers - 0.5) * 0.6, at.y).color
+  }
+
   gloss = smoothstep(0.5, 0.0, (across + 0.35).abs()) * fibers * fibers * wetness * 0.22
   thread_color = dyed * ((0.8 + fibers * 0.35) * (1.0 - wetness * 0.3)) + s.gray(gloss)
 

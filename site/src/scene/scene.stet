@@ -18,7 +18,14 @@ pub type Scene { map: ClothMap }
 
 pub fn Scene.new() -> Scene { Scene { map: ClothMap() } }
 
-pub fn Scene.draw(edit self, canvas: HTMLCanvasElement, at_bench: Bench, aim: [Spot], at_work: Weaver, time: F32) {
+pub fn Scene.draw(
+  edit self,
+  canvas: HTMLCanvasElement,
+  at_bench: Bench,
+  aim: [Spot],
+  at_work: Weaver,
+  time: F32,
+) {
   loom_place = place_of("#loom", canvas) else return
   bench_place = place_of("#bench", canvas) else return
   @map.catch_up(at_work.loom)
@@ -28,7 +35,7 @@ pub fn Scene.draw(edit self, canvas: HTMLCanvasElement, at_bench: Bench, aim: [S
 
   g.Frame.new(canvas).render_to_screen(s.black, (edit pass) => {
     room.draw_wall(edit pass, loom_place.canvas, time)
-    bench_scene.draw(edit pass, bench_place, at_bench, aim)
+    bench_scene.draw(edit pass, bench_place, at_bench, aim, time)
     loom_scene.draw(edit pass, loom_place, at_work, @map)
   })
 }

@@ -1,5 +1,6 @@
 // The style sheet lays out the workshop, with an empty element for each thing in it. A Stage lets
 // that thing be drawn in its own units, wherever its element has ended up.
+import graphics as g
 import shading { Camera2d, Vec2, smoothstep, vec2 }
 
 // `bottom` is the element's lower edge and `pixel` is the size of one, both in the stage's units.
@@ -17,6 +18,16 @@ pub fn Place.stage(self, left: F32, right: F32) -> Stage {
     pixel,
   }
 }
+
+// Draws only the part of something that's above `y`.
+pub fn Stage.draw_above(self, edit pass: g.RenderPass, y: F32, draw: fn(edit g.RenderPass)) {
+  (width, height) = (@in_pixels(@camera.size.x), @in_pixels(@camera.size.y))
+  pass.set_scissor(0, 0, width, min(@in_pixels(y - @camera.top_left.y), height))
+  draw(edit pass)
+  pass.set_scissor(0, 0, width, height)
+}
+
+fn Stage.in_pixels(self, length: F32) -> Size { (length / @pixel).round().to_int_clamped(0, 16384) }
 
 // How much of a pixel a shape covers, if the pixel's center is this far outside it.
 pub fn coverage(outside: F32, pixel: F32) -> F32 { smoothstep(0.7 * pixel, -0.7 * pixel, outside) }
