@@ -1,5 +1,5 @@
 import test_tabs { BrowserTab, css, open_tab, wait }
-import ./looking { color_on_loom, draw, on_loom, open_workshop }
+import ./looking { color_on_loom, draw, on_loom, open_workshop, stroke }
 
 with test_tabs
 
@@ -39,4 +39,22 @@ test "the reel holds the dyed thread, and the shuttle crosses the warp" {
   expect List
     .filled_by(11, k => on_loom(tab, -44.0 + F64(k), 48.0))
     .any(seen => seen is :red | :purple)
+}
+
+test "what's tied and dipped at the bench appears in the later rows, the same way round" {
+  set_time_limit(4m)
+  tab = open_workshop()
+  tab.type("Fold", "No fold")
+  for bundle in [3, 5] { stroke(tab, 8, 20, bundle) }
+  tab.click("Dip in indigo")
+  expect tab.is_disabled("Weave it")
+  wait(4s)
+  tab.click("Weave it")
+  wait(6s)
+  draw(tab)
+
+  // About 32 rows are new, and the ties were on the 7th to the 18th of them.
+  expect on_loom(tab, 40.0, 106.0) == :white
+  for (x, y) in [(137.0, 106.0), (40.0, 88.0), (40.0, 119.0)] { expect on_loom(tab, x, y) == :blue }
+  expect on_loom(tab, 44.0, 135.0) is :red | :purple
 }

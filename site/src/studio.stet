@@ -29,6 +29,10 @@ pub fn start_afresh() { @at_bench.start_afresh() }
 
 pub fn undo() { @at_bench.undo() }
 
+pub fn weave_skein() {
+  if @at_bench.unwind() is some(weft) { @at_loom.knot_on(weft) }
+}
+
 // ## At the loom
 
 // A width beyond the loom's is taken as the nearest that it has.

@@ -6,7 +6,7 @@ import ../workshop/bench { Bench, dip_seconds }
 import ./bundles { SpotLook }
 import ./colors
 import ./cords { Piece }
-import ./stage { Place }
+import ./stage { Stage }
 import ./timber { Beam }
 import ./vats
 
@@ -15,8 +15,7 @@ pub const right: F32 = 201.0
 pub const skein_top: F32 = 22.0
 
 // `aim` has the spots that a touch would tie.
-pub fn draw(edit pass: g.RenderPass, place: Place, at_bench: Bench, aim: [Spot], time: F32) {
-  stage = place.stage(left, right)
+pub fn draw(edit pass: g.RenderPass, stage: Stage, at_bench: Bench, aim: [Spot], time: F32) {
   pass.camera = stage.camera
   seconds = at_bench.last_dip?.seconds else 60.0
   corner = vec2(0.0, skein_top + lowered(seconds) * (vats.surface.y - skein_top + 12.0))

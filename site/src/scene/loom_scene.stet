@@ -6,7 +6,7 @@ import ../workshop/weaver { Weaver }
 import ./cloth_map { ClothMap }
 import ./gauge
 import ./shuttle { Throw }
-import ./stage { Place, Stage }
+import ./stage { Stage }
 import ./timber { Beam }
 import ./web { full_width }
 
@@ -15,8 +15,7 @@ pub const right: F32 = 262.0
 const left_post: F32 = -17.0
 const right_post = full_width - left_post
 
-pub fn draw(edit pass: g.RenderPass, place: Place, at_work: Weaver, map: ClothMap) {
-  stage = place.stage(left, right)
+pub fn draw(edit pass: g.RenderPass, stage: Stage, at_work: Weaver, map: ClothMap) {
   pass.camera = stage.camera
   timber.draw(edit pass, stage, frame(stage))
   throw = Throw.of(at_work)

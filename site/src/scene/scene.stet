@@ -12,6 +12,7 @@ import ./loom_scene
 import ./room
 import ./stage { Place }
 import ./web
+import ./winding
 
 // Everything that's kept on the GPU. It can all be made again from the workshop.
 pub type Scene { map: ClothMap }
@@ -28,6 +29,8 @@ pub fn Scene.draw(
 ) {
   loom_place = place_of("#loom", canvas) else return
   bench_place = place_of("#bench", canvas) else return
+  bench_stage = bench_place.stage(bench_scene.left, bench_scene.right)
+  loom_stage = loom_place.stage(loom_scene.left, loom_scene.right)
   @map.catch_up(at_work.loom)
   if loom_scene.forecast_strength(at_work) > 0.0 {
     @map.write_forecast(at_work.forecast(web.forecast_rows))
@@ -35,8 +38,9 @@ pub fn Scene.draw(
 
   g.Frame.new(canvas).render_to_screen(s.black, (edit pass) => {
     room.draw_wall(edit pass, loom_place.canvas, time)
-    bench_scene.draw(edit pass, bench_place, at_bench, aim, time)
-    loom_scene.draw(edit pass, loom_place, at_work, @map)
+    bench_scene.draw(edit pass, bench_stage, at_bench, aim, time)
+    loom_scene.draw(edit pass, loom_stage, at_work, @map)
+    winding.draw(edit pass, bench_stage, loom_stage, at_work)
   })
 }
 

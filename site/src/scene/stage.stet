@@ -19,6 +19,11 @@ pub fn Place.stage(self, left: F32, right: F32) -> Stage {
   }
 }
 
+// Where a point of another stage is in this one.
+pub fn Stage.point_from(self, other: Stage, at: Vec2) -> Vec2 {
+  @camera.top_left + (at - other.camera.top_left) / other.pixel * @pixel
+}
+
 // Draws only the part of something that's above `y`.
 pub fn Stage.draw_above(self, edit pass: g.RenderPass, y: F32, draw: fn(edit g.RenderPass)) {
   (width, height) = (@in_pixels(@camera.size.x), @in_pixels(@camera.size.y))

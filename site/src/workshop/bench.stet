@@ -2,6 +2,7 @@
 import extra/undo
 import ../craft/dye { Dye, Shade }
 import ../craft/skein { Skein, Spot }
+import ../craft/thread { Thread }
 
 // The frame goes down for half of this time, and up for the other half.
 pub const dip_seconds: F32 = 2.2
@@ -43,6 +44,13 @@ pub fn Bench.dip(edit self, bath: Dye) {
 
 pub fn Bench.cut_ties(edit self) {
   if not @is_dipping() { @history.change(edit @work, it => it.cut_ties()) }
+}
+
+// Cuts the ties, and gives the thread. The frame keeps a length of it, which can be dyed further.
+pub fn Bench.unwind(edit self) -> Thread? {
+  if @is_dipping() { return none }
+  @cut_ties()
+  Thread.unwind(@work)
 }
 
 pub fn Bench.start_afresh(edit self) {

@@ -16,12 +16,13 @@ pub table Pace | label: Str | rows_a_second: F32 {
 
 // A row belongs to the loom from the moment that it's thrown, and `progress` is how much of the
 // newest one has been laid, from 0.0 to 1.0. `marks` are for the thread that's on the loom.
-// `since_resized` is in seconds of weaving.
+// The two times since are in seconds of weaving.
 pub type Weaver {
   pub readonly loom: Loom,
   pub readonly marks: List<Mark>,
   pub readonly progress: F32 = 0.0,
   pub readonly since_resized: F32 = 60.0,
+  pub readonly since_knotted: F32 = 60.0,
   pub pace: Pace = :steady,
   pub is_paused: Bool = false,
   pub eases: Bool = true,
@@ -38,6 +39,16 @@ pub fn Weaver.set_width(edit self, width: Width) {
   @since_resized = 0.0
 }
 
+// Starts a new thread at the left edge and at the frame's width, so that its picture comes first.
+pub fn Weaver.knot_on(edit self, take weft: Thread) {
+  if @loom.next_heading() == :leftward { @throw_shuttle() }
+  @marks = repeats.find_marks(weft)
+  @loom.knot_on(weft)
+  @set_width(thread.frame_width)
+  (@progress, @since_knotted, @is_paused) = (0.0, 0.0, false)
+  @throw_shuttle()
+}
+
 // The next rows, as they'll be woven if nothing is changed.
 pub fn Weaver.forecast(self, count: Size) -> List<Row> {
   var trial = @loom.twin()
@@ -48,6 +59,7 @@ pub fn Weaver.forecast(self, count: Size) -> List<Row> {
 pub fn Weaver.step(edit self, seconds: F32) {
   if @is_paused { return }
   @since_resized += seconds
+  @since_knotted += seconds
   @progress += seconds * @pace.rows_a_second
   while @progress >= 1.0 {
     @progress -= 1.0

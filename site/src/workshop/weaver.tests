@@ -45,3 +45,15 @@ test "the forecast is what's then woven, drifting or easing" {
     expect weaver.loom.rows[first..] == coming
   }
 }
+
+test "a new thread starts from the left with its own marks, and spares the old rows" (
+  is_odd: Bool,
+) {
+  var weaver = weaving(:stars)
+  weaver.set_width(200)
+  weave_for(edit weaver, if is_odd { 2 } else { 1 })
+  (before, fresh) = (copy weaver.loom.rows, weaving(:lozenges))
+  weaver.knot_on(fresh.loom.weft)
+  expect weaver.loom.rows[..before.size] == before
+  expect weaver.loom.rows.last() == fresh.loom.rows[0] and weaver.marks == fresh.marks
+}
