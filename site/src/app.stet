@@ -5,6 +5,7 @@ import graphics
 import widgets/tooltips
 import ./bench_panel { BenchPanel }
 import ./loom_panel { LoomPanel }
+import ./pattern_book { Caption, PatternBook }
 import ./scene/scene { Scene }
 import ./studio
 
@@ -53,7 +54,9 @@ view Page() {
       <header>
         <h1>"Dyed Before It's Woven"</h1>
       </header>
+      <Caption/>
       <BenchPanel/>
+      <PatternBook/>
     </section>
     <LoomPanel/>
     <tooltips.Tooltips/>

@@ -5,31 +5,53 @@ import ./craft/patterns { Pattern }
 import ./craft/skein { Spot }
 import ./craft/thread { Thread }
 import ./workshop/bench { Bench }
+import ./workshop/teacher { Teacher }
 import ./workshop/weaver { Pace, Weaver }
 
 pub var at_loom = Weaver(Loom(Thread.unwind(Pattern.stars.picture(0).dyed())))
 pub var at_bench = Bench()
+pub var teacher = Teacher()
 
 pub fn step(seconds: F32) {
   @at_bench.step(seconds)
   @at_loom.step(seconds)
+  @teacher.step(edit @at_bench, edit @at_loom, seconds)
 }
 
-// ## At the bench
+pub fn ask_for(pattern: Pattern) { @teacher.make(pattern, u32.wrap(Random.below(1_000_000))) }
 
-pub fn begin_stroke() { @at_bench.begin_stroke() }
+// ## At the bench
+// The teacher stands back as soon as the student touches anything here.
+
+pub fn begin_stroke() {
+  @teacher.stand_back()
+  @at_bench.begin_stroke()
+}
 
 pub fn set_ties(spots: [Spot], is_tied: Bool) { @at_bench.set_ties(spots, is_tied) }
 
-pub fn dip(bath: Dye) { @at_bench.dip(bath) }
+pub fn dip(bath: Dye) {
+  @teacher.stand_back()
+  @at_bench.dip(bath)
+}
 
-pub fn cut_ties() { @at_bench.cut_ties() }
+pub fn cut_ties() {
+  @teacher.stand_back()
+  @at_bench.cut_ties()
+}
 
-pub fn start_afresh() { @at_bench.start_afresh() }
+pub fn start_afresh() {
+  @teacher.stand_back()
+  @at_bench.start_afresh()
+}
 
-pub fn undo() { @at_bench.undo() }
+pub fn undo() {
+  @teacher.stand_back()
+  @at_bench.undo()
+}
 
 pub fn weave_skein() {
+  @teacher.stand_back()
   if @at_bench.unwind() is some(weft) { @at_loom.knot_on(weft) }
 }
 

@@ -1,0 +1,26 @@
+import test_tabs { css, wait }
+import ./looking { draw, on_spot, open_workshop, stroke }
+
+with test_tabs
+
+test "the hints lead a student through tying, dipping and weaving" {
+  set_time_limit(4m)
+  tab = open_workshop()
+  expect tab.is_visible("Drag across the skein to tie off what should stay white.")
+  stroke(tab, 3, 9, 4)
+  expect tab.is_visible("Now choose a jar. What's tied will stay white.")
+  tab.click("Dip in walnut")
+  expect tab.is_visible("Tie off a color to keep it and dip again, or weave it.")
+}
+
+test "a pattern from the book is dyed on the frame, and the loom gets that thread's marks" {
+  set_time_limit(4m)
+  tab = open_workshop()
+  tab.click("Fish")
+  wait(500ms)
+  expect tab.is_visible("Fish: tying off all that should take no marigold.")
+  wait(22s)
+  draw(tab)
+  expect on_spot(tab, 8, 8)[1] == :white and on_spot(tab, 14, 14)[1] == :yellow
+  expect tab.texts(css(".tag")) == ["87", "117", "177"]
+}
