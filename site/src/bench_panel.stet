@@ -110,7 +110,11 @@ view Actions() {
       <Icon name={icons.undo_2}/>
     </button>
     <button on.click={studio.start_afresh()}>"New skein"</button>
-    <button disabled={@is_dipping or not @has_ties} on.click={studio.cut_ties()}>"Cut the ties"</button>
-    <button class="primary" disabled={@is_dipping} on.click={studio.weave_skein()}>"Weave it"<Icon name={icons.arrow_right}/></button>
+    <button disabled={@is_dipping or not @has_ties} on.click={studio.cut_ties()}>
+      "Cut the ties"
+    </button>
+    <button class="primary" disabled={@is_dipping} on.click={studio.weave_skein()}>
+      "Weave it"<Icon name={icons.arrow_right}/>
+    </button>
   </div>
 }

@@ -6,7 +6,7 @@ with test_tabs
 test "a stroke wraps the skein where it's made and in its mirror image, and can be untied" {
   set_time_limit(4m)
   tab = open_workshop()
-  expect tab.is_disabled("Cut the ties") and tab.is_disabled("Undo")
+  expect tab.is_disabled("Cut the ties")
   tab.type("Fold", "Mirror")
   stroke(tab, 5, 20, 25)
   tab.click("Untie")

@@ -4,7 +4,7 @@ import ./scene/bench_scene
 import ./scene/loom_scene
 
 // Drawing in software is slow, so it's off except in `draw`.
-pub fn open_workshop(width: Int = 1100, height: Int = 700) -> BrowserTab {
+pub fn open_page(width: Int = 1100, height: Int = 700) -> BrowserTab {
   tab = open_blank_tab()
   tab.add_gpu()
   tab.resize(width, height)
@@ -12,6 +12,13 @@ pub fn open_workshop(width: Int = 1100, height: Int = 700) -> BrowserTab {
   tab.set_gpu_drawing(false)
   tab.visit("/")
   wait(300ms)
+  tab
+}
+
+// The page with a white skein on the frame, which also sends the teacher away.
+pub fn open_workshop(width: Int = 1100, height: Int = 700) -> BrowserTab {
+  tab = open_page(width, height)
+  tab.click("New skein")
   tab
 }
 

@@ -1,5 +1,5 @@
 import test_tabs { css, wait }
-import ./looking { draw, on_spot, open_workshop, stroke }
+import ./looking { draw, on_spot, open_page, open_workshop, stroke }
 
 with test_tabs
 
@@ -23,4 +23,24 @@ test "a pattern from the book is dyed on the frame, and the loom gets that threa
   draw(tab)
   expect on_spot(tab, 8, 8)[1] == :white and on_spot(tab, 14, 14)[1] == :yellow
   expect tab.texts(css(".tag")) == ["87", "117", "177"]
+}
+
+test "the teacher works until the student touches the loom, and can be asked back" {
+  set_time_limit(4m)
+  tab = open_page()
+  expect tab.is_checked("Let her carry on") and tab.is_disabled("Undo")
+  wait(10s)
+  expect tab.has_text(css(".caption"), "Stripes: ")
+    and tab.has_text(css(".report"), "Drifting: 1 end")
+  tab.click("Wider")
+  expect not tab.is_checked("Let her carry on") and not tab.has_text(css(".caption"), "Stripes: ")
+  tab.click("Let her carry on")
+  expect tab.is_visible("The teacher is at work. Take over whenever you like.")
+}
+
+test "with reduced motion, the workshop waits to be started" {
+  tab = test_tabs.open_blank_tab()
+  tab.set_reduced_motion(true)
+  tab.visit("/")
+  expect tab.is_visible("Weave") and not tab.is_checked("Let her carry on")
 }

@@ -1,16 +1,15 @@
 // The page's state, and everything that can be done to it.
 import ./craft/dye { Dye }
-import ./craft/loom { Loom }
+import ./craft/loom
 import ./craft/patterns { Pattern }
 import ./craft/skein { Spot }
-import ./craft/thread { Thread }
-import ./workshop/bench { Bench }
+import ./workshop/opening
 import ./workshop/teacher { Teacher }
-import ./workshop/weaver { Pace, Weaver }
+import ./workshop/weaver { Pace }
 
-pub var at_loom = Weaver(Loom(Thread.unwind(Pattern.stars.picture(0).dyed())))
-pub var at_bench = Bench()
-pub var teacher = Teacher()
+pub var at_loom = opening.at_loom()
+pub var at_bench = opening.at_bench()
+pub var teacher = Teacher(u32.wrap(Random.below(1_000_000)))
 
 pub fn step(seconds: F32) {
   @at_bench.step(seconds)
@@ -18,7 +17,22 @@ pub fn step(seconds: F32) {
   @teacher.step(edit @at_bench, edit @at_loom, seconds)
 }
 
-pub fn ask_for(pattern: Pattern) { @teacher.make(pattern, u32.wrap(Random.below(1_000_000))) }
+// Someone who has asked for less motion finds the workshop at rest.
+task open_up {
+  if Window.matches_media("(prefers-reduced-motion: reduce)") {
+    @at_loom.is_paused = true
+  } else {
+    @teacher.demonstrate(@at_loom)
+  }
+}
+
+pub fn ask_for(pattern: Pattern) { @teacher.make(pattern) }
+
+pub fn set_demonstrating(is_wanted: Bool) {
+  if not is_wanted { return @teacher.stand_back() }
+  @at_loom.is_paused = false
+  @teacher.demonstrate(@at_loom)
+}
 
 // ## At the bench
 // The teacher stands back as soon as the student touches anything here.
@@ -58,7 +72,10 @@ pub fn weave_skein() {
 // ## At the loom
 
 // A width beyond the loom's is taken as the nearest that it has.
-pub fn set_width(ends: Int) { @at_loom.set_width(ends.clamp(loom.narrowest, loom.widest)) }
+pub fn set_width(ends: Int) {
+  if @teacher.is_demonstrating() { @teacher.stand_back() }
+  @at_loom.set_width(ends.clamp(loom.narrowest, loom.widest))
+}
 
 pub fn nudge(by: Int) { set_width(@at_loom.loom.width + by) }
 

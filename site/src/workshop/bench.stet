@@ -11,13 +11,13 @@ pub const dip_seconds: F32 = 2.2
 pub data Dip { before: List<Shade>, seconds: F32 = 0.0 }
 
 pub type Bench {
-  pub readonly work: Skein = Skein(),
+  pub readonly work: Skein,
   pub readonly vat: Dye = :indigo,
   pub readonly last_dip: Dip? = none,
   history: undo.History<Skein> = undo.History<Skein>.new(max_steps: 50),
 }
 
-pub fn Bench.new() -> Bench { Bench {} }
+pub fn Bench.new(take work: Skein = Skein()) -> Bench { Bench { work } }
 
 // Nothing can be done to the skein while it's in the vat.
 pub fn Bench.is_dipping(self) -> Bool { @last_dip is some(dip) and dip.seconds < dip_seconds }

@@ -71,7 +71,7 @@ fn Lesson.is_swept(self) -> Bool { @seconds >= @tying_seconds + 0.4 }
 pub fn Lesson.caption(self) -> Text {
   title = @pattern.label
   match @phase {
-    :waiting => "The loom is weaving the skein that's on the frame."
+    :waiting => "The teacher is at work. Take over whenever you like."
     :tying if @baths[0].depth > 1 => "{title}: tying off what's dark enough already."
     :tying => "{title}: tying off all that should take no {@baths[0].color.name}."
     :dipping => "{title}: into the {@baths[0].color.name}."

@@ -1,0 +1,62 @@
+import ./opening
+
+type Class { teacher: Teacher, at_bench: Bench, at_loom: Weaver }
+
+fn Class.new() -> Class {
+  var class = Class {
+    teacher: Teacher(1),
+    at_bench: opening.at_bench(),
+    at_loom: opening.at_loom(),
+  }
+
+  class.teacher.demonstrate(class.at_loom)
+  class
+}
+
+fn Class.wait(edit self, seconds: Int) {
+  for _ in 0..seconds * 2 {
+    @at_bench.step(0.5)
+    @at_loom.step(0.5)
+    @teacher.step(edit @at_bench, edit @at_loom, 0.5)
+  }
+}
+
+test "left alone, she weaves every pattern, and each drifts and goes to a mark" {
+  set_time_limit(2m)
+  var class = Class()
+  for _ in 0..=Pattern.all.size {
+    (weft, marks) = (copy class.at_loom.loom.weft, copy class.at_loom.marks)
+    var widths = Set<Int>(), seconds = 0
+    next = class.teacher.latest.picture(class.teacher.seed)
+    while class.at_loom.loom.weft == weft {
+      widths.add(class.at_loom.loom.width)
+      class.wait(1)
+      seconds += 1
+      expect seconds < 100
+    }
+
+    expect class.at_loom.loom.weft == thread.Thread.unwind(next.dyed())
+    expect widths.has(176) or widths.has(178)
+    expect marks.all(mark => mark.width <= 100 or mark.width == 177)
+      or marks.any(mark => mark.width != 177 and widths.has(mark.width))
+  }
+}
+
+test "once she stands back, she touches neither the skein nor the loom" {
+  var class = Class()
+  class.wait(5)
+  class.teacher.stand_back()
+  (work, weft) = (copy class.at_bench.work, copy class.at_loom.loom.weft)
+  class.wait(100)
+  expect class.at_bench.work == work and work.ties.has(true)
+  expect class.at_loom.loom.weft == weft and class.at_loom.loom.width == 177
+}
+
+test "a pattern that's asked for starts a paused loom, and stays on it" {
+  var class = Class()
+  class.at_loom.is_paused = true
+  class.teacher.make(:fish)
+  class.wait(120)
+  expect class.at_loom.loom.weft == thread.Thread.unwind(Pattern.fish.picture(0).dyed())
+  expect not class.at_loom.is_paused and class.at_loom.loom.width == 177
+}
