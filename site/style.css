@@ -9,7 +9,7 @@ canvas { position: absolute; inset: 0; z-index: -1; width: 100%; height: 100%; }
 
 main {
   position: relative; isolation: isolate; height: 100dvh; padding: 12px 20px; background: none;
-  display: grid; grid-template: 100% / minmax(340px, min(31vw, 54dvh)) minmax(0, 100dvh);
+  display: grid; grid-template: 100% / minmax(350px, min(29vw, 54dvh)) minmax(0, 100dvh) min(9vw, 15dvh);
   justify-content: center; gap: 12px;
 }
 

@@ -59,6 +59,7 @@ view Page() {
       <PatternBook/>
     </section>
     <LoomPanel/>
+    <div id="bolt" role="img" aria-label="All the cloth so far, hung up small"></div>
     <tooltips.Tooltips/>
     if @has_gpu == false { <p class="alert danger">"This page needs WebGPU."</p> }
   </main>

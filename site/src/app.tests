@@ -1,5 +1,5 @@
 import test_tabs { BrowserTab, css, open_tab, wait }
-import ./looking { color_on_loom, draw, on_loom, open_workshop, stroke }
+import ./looking { color_on_loom, draw, on_bolt, on_loom, open_workshop, stroke }
 
 with test_tabs
 
@@ -57,4 +57,18 @@ test "what's tied and dipped at the bench appears in the later rows, the same wa
   expect on_loom(tab, 40.0, 106.0) == :white
   for (x, y) in [(137.0, 106.0), (40.0, 88.0), (40.0, 119.0)] { expect on_loom(tab, x, y) == :blue }
   expect on_loom(tab, 44.0, 135.0) is :red | :purple
+}
+
+test "the bolt shows the morning's cloth, and all of it comes back if the GPU is lost" {
+  set_time_limit(4m)
+  tab = open_workshop()
+  tab.click("Pause")
+  tab.lose_gpu(1s)
+  wait(6s)
+  draw(tab)
+
+  // The stars' red ground is at the top, and the indigo wells are from 470 to 620 rows down.
+  expect on_bolt(tab, 88.0, 50.0) == :red and on_bolt(tab, 215.0, 50.0) == :dark
+  expect List.filled_by(8, k => on_bolt(tab, 205.0, 490.0 + F64(k) * 15.0)).has(:blue)
+  expect on_loom(tab, 44.0, 120.0) == :green
 }

@@ -1,6 +1,7 @@
 // Helpers for tests that open the page with a GPU, and look at what it has drawn.
 import test_tabs { BrowserTab, TestColor, css, open_blank_tab, wait }
 import ./scene/bench_scene
+import ./scene/bolt
 import ./scene/loom_scene
 
 // Drawing in software is slow, so it's off except in `draw`.
@@ -61,6 +62,11 @@ pub fn color_on_loom(tab: BrowserTab, x: F64, y: F64) -> TestColor {
 
 pub fn on_bench(tab: BrowserTab, x: F64, y: F64) -> Hue {
   hue(color_in(tab, "#bench", bench_scene.left, bench_scene.right, x, y))
+}
+
+// `age` is in rows.
+pub fn on_bolt(tab: BrowserTab, x: F64, age: F64) -> Hue {
+  hue(color_in(tab, "#bolt", bolt.left, bolt.right, x, 30.0 + age * 4.0 / 3.0))
 }
 
 // The hues along the middle of one spot of the skein.

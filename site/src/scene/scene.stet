@@ -7,6 +7,7 @@ import ../craft/skein { Spot }
 import ../workshop/bench { Bench }
 import ../workshop/weaver { Weaver }
 import ./bench_scene
+import ./bolt
 import ./cloth_map { ClothMap }
 import ./loom_scene
 import ./room
@@ -29,6 +30,8 @@ pub fn Scene.draw(
 ) {
   loom_place = place_of("#loom", canvas) else return
   bench_place = place_of("#bench", canvas) else return
+  bolt_place = place_of("#bolt", canvas) else return
+  bolt_stage = bolt_place.stage(bolt.left, bolt.right)
   bench_stage = bench_place.stage(bench_scene.left, bench_scene.right)
   loom_stage = loom_place.stage(loom_scene.left, loom_scene.right)
   @map.catch_up(at_work.loom)
@@ -40,6 +43,7 @@ pub fn Scene.draw(
     room.draw_wall(edit pass, loom_place.canvas, time)
     bench_scene.draw(edit pass, bench_stage, at_bench, aim, time)
     loom_scene.draw(edit pass, loom_stage, at_work, @map)
+    bolt.draw(edit pass, bolt_stage, @map, at_work.progress, time)
     winding.draw(edit pass, bench_stage, loom_stage, at_work)
   })
 }
