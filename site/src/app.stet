@@ -5,6 +5,7 @@ import graphics
 import widgets/tooltips
 import ./bench_panel { BenchPanel }
 import ./loom_panel { LoomPanel }
+import ./magnifier
 import ./pattern_book { Caption, PatternBook }
 import ./scene/scene { Scene }
 import ./studio
@@ -39,7 +40,8 @@ task play {
     time += seconds
     studio.step(F32(seconds))
     graphics.resize_to_display(canvas)
-    picture.draw(canvas, studio.at_bench, bench_panel.aim, studio.at_loom, F32(time))
+    hover = scene.Hover { aim: bench_panel.aim, peek: magnifier.peek }
+    picture.draw(canvas, studio.at_bench, studio.at_loom, hover, F32(time))
   }
 }
 
@@ -59,7 +61,14 @@ view Page() {
       <PatternBook/>
     </section>
     <LoomPanel/>
-    <div id="bolt" role="img" aria-label="All the cloth so far, hung up small"></div>
+    <div
+      id="bolt"
+      role="img"
+      aria-label="All the cloth so far, hung up small"
+      on.pointerdown={magnifier.over_bolt(event)}
+      on.pointermove={magnifier.over_bolt(event)}
+      on.pointerleave={magnifier.put_down()}
+    ></div>
     <tooltips.Tooltips/>
     if @has_gpu == false { <p class="alert danger">"This page needs WebGPU."</p> }
   </main>

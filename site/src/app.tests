@@ -1,5 +1,5 @@
 import test_tabs { BrowserTab, css, open_tab, wait }
-import ./looking { color_on_loom, draw, on_bolt, on_loom, open_workshop, stroke }
+import ./looking { color_on_loom, draw, on_bolt, on_loom, open_workshop, point_on_loom, stroke }
 
 with test_tabs
 
@@ -71,4 +71,21 @@ test "the bolt shows the morning's cloth, and all of it comes back if the GPU is
   expect on_bolt(tab, 88.0, 50.0) == :red and on_bolt(tab, 215.0, 50.0) == :dark
   expect List.filled_by(8, k => on_bolt(tab, 205.0, 490.0 + F64(k) * 15.0)).has(:blue)
   expect on_loom(tab, 44.0, 120.0) == :green
+}
+
+test "the glass magnifies the cloth under the pointer, and shows the bolt's from alongside" {
+  set_time_limit(4m)
+  tab = open_workshop()
+  tab.click("Pause")
+
+  // A diamond's red heart is 21 ends wide, with yellow round it, and it fills the glass.
+  point_on_loom(tab, 43.5, 146.0)
+  draw(tab)
+  expect on_loom(tab, 43.5 + 14.0, 146.0) == :red and on_loom(tab, 43.5 - 14.0, 146.0) == :red
+
+  hanging = tab.bounding_box(css("#bolt"))
+  tab.point_at(css("#bolt"), hanging.width / 2.0, hanging.width * 760.0 / 277.0)
+  draw(tab)
+  expect on_loom(tab, 43.5 + 14.0, 146.0) == :yellow
+  expect List.filled_by(6, k => on_loom(tab, 235.0, 110.0 + F64(k) * 9.0)).has(:blue)
 }

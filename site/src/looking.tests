@@ -64,6 +64,11 @@ pub fn on_bench(tab: BrowserTab, x: F64, y: F64) -> Hue {
   hue(color_in(tab, "#bench", bench_scene.left, bench_scene.right, x, y))
 }
 
+pub fn point_on_loom(tab: BrowserTab, x: F64, y: F64) {
+  scale = tab.bounding_box(css("#loom")).width / F64(loom_scene.right - loom_scene.left)
+  tab.point_at(css("#loom"), (x - F64(loom_scene.left)) * scale, y * scale)
+}
+
 // `age` is in rows.
 pub fn on_bolt(tab: BrowserTab, x: F64, age: F64) -> Hue {
   hue(color_in(tab, "#bolt", bolt.left, bolt.right, x, 30.0 + age * 4.0 / 3.0))

@@ -2,6 +2,7 @@
 import icons { Icon }
 import ./craft/loom
 import ./craft/repeats { Mark }
+import ./magnifier
 import ./scene/loom_scene
 import ./studio
 import ./workshop/weaver { Pace }
@@ -11,7 +12,11 @@ live marks = studio.at_loom.marks
 
 pub view LoomPanel() {
   <section class="weaving" aria-label="The loom">
-    <div id="loom">
+    <div
+      id="loom"
+      on.pointermove={magnifier.over_loom(event)}
+      on.pointerleave={magnifier.put_down()}
+    >
       <Gauge/>
     </div>
     <Controls/>

@@ -6,19 +6,23 @@ import ./stage
 const plaster: Rgb = srgb(0x2b3238)
 const sunlit_plaster: Rgb = srgb(0x66594a)
 
-// The room is measured so that its longer side is 1.0.
-fn camera(canvas: Vec2) -> s.Camera2d {
-  s.Camera2d { top_left: Vec2.zero(), size: canvas / max(canvas.x, canvas.y) }
+// The light is soft, so it's painted on a small texture, which spares a large screen most of the
+// work.
+pub fn paint_wall(edit frame: g.Frame, time: F32) -> g.Texture {
+  // The room is measured so that its longer side is 1.0.
+  size = vec2(F32(frame.width), F32(frame.height)) / F32(max(frame.width, frame.height))
+  frame.render_to_texture(384, 384, s.transparent, (edit pass) => pass.fill(pixel => {
+    at = pixel.uv * size
+    trowel = noise(at.rotate(vec2(9.0, 5.0))) * 0.2 + noise(at.rotate(vec2(31.0, -40.0))) * 0.1
+    vignette = 1.1 - (pixel.uv - vec2(0.45, 0.4)).length_squared() * 1.2
+    plaster.mix(sunlit_plaster, sunlight(at, time)) * ((0.68 + trowel) * vignette)
+  }))
 }
 
-pub fn draw_wall(edit pass: g.RenderPass, canvas: Vec2, time: F32) {
-  pass.camera = camera(canvas)
+pub fn draw_wall(edit pass: g.RenderPass, wall: g.Texture) {
   pass.fill(pixel => {
-    at = pixel.position_2d()
-    trowel = noise(at.rotate(vec2(9.0, 5.0))) * 0.2 + noise(at.rotate(vec2(31.0, -40.0))) * 0.1
-    grit = noise(at * 520.0) * 0.12
-    vignette = 1.1 - (pixel.uv - vec2(0.45, 0.4)).length_squared() * 1.2
-    plaster.mix(sunlit_plaster, sunlight(at, time)) * ((0.62 + trowel + grit) * vignette)
+    grit = s.random(pixel.column() *% 4099 +% pixel.row())
+    pixel.sample(wall, pixel.uv).rgb() * (0.95 + grit * 0.1)
   })
 }
 

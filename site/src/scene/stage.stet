@@ -1,23 +1,22 @@
 // The style sheet lays out the workshop, with an empty element for each thing in it. A Stage lets
 // that thing be drawn in its own units, wherever its element has ended up.
 import graphics as g
-import shading { Camera2d, Vec2, smoothstep, vec2 }
+import shading { Camera2d, Vec2, mix, smoothstep, vec2 }
 
-// `bottom` is the element's lower edge and `pixel` is the size of one, both in the stage's units.
-pub data Stage { camera: Camera2d, bottom: F32, pixel: F32 }
-
-// An element's box in the canvas's pixels, and the size of the whole canvas.
-pub data Place { corner: Vec2, size: Vec2, canvas: Vec2 }
-
-// A stage whose x runs from `left` to `right` across the place, and whose y is 0 at its top.
-pub fn Place.stage(self, left: F32, right: F32) -> Stage {
-  pixel = (right - left) / max(@size.x, 1.0)
-  Stage {
-    camera: Camera2d { top_left: vec2(left, 0.0) - @corner * pixel, size: @canvas * pixel },
-    bottom: @size.y * pixel,
-    pixel,
-  }
+// `left`, `right` and `bottom` are the element's edges, and `pixel` is the size of one, all in the
+// stage's units.
+pub data Stage {
+  camera: Camera2d,
+  left: F32,
+  right: F32,
+  bottom: F32,
+  pixel: F32,
+  canvas_width: Size,
+  canvas_height: Size,
 }
+
+// `uv` runs from (0, 0) to (1, 1) across the element.
+pub fn Stage.point_at(self, uv: Vec2) -> Vec2 { vec2(mix(@left, @right, uv.x), @bottom * uv.y) }
 
 // Where a point of another stage is in this one.
 pub fn Stage.point_from(self, other: Stage, at: Vec2) -> Vec2 {
@@ -26,13 +25,11 @@ pub fn Stage.point_from(self, other: Stage, at: Vec2) -> Vec2 {
 
 // Draws only the part of something that's above `y`.
 pub fn Stage.draw_above(self, edit pass: g.RenderPass, y: F32, draw: fn(edit g.RenderPass)) {
-  (width, height) = (@in_pixels(@camera.size.x), @in_pixels(@camera.size.y))
-  pass.set_scissor(0, 0, width, min(@in_pixels(y - @camera.top_left.y), height))
+  rows = ((y - @camera.top_left.y) / @pixel).to_int_clamped(0, @canvas_height)
+  pass.set_scissor(0, 0, @canvas_width, rows)
   draw(edit pass)
-  pass.set_scissor(0, 0, width, height)
+  pass.set_scissor(0, 0, @canvas_width, @canvas_height)
 }
-
-fn Stage.in_pixels(self, length: F32) -> Size { (length / @pixel).round().to_int_clamped(0, 16384) }
 
 // How much of a pixel a shape covers, if the pixel's center is this far outside it.
 pub fn coverage(outside: F32, pixel: F32) -> F32 { smoothstep(0.7 * pixel, -0.7 * pixel, outside) }

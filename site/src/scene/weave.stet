@@ -40,8 +40,8 @@ fn body(map: ClothMap, row: MappedRow, x: F32, down: F32, pixel: F32) -> Rgb {
   over = sin((x + seed) * pi)
   roundness = mix(0.84, 0.5 + 0.56 * sin(down * pi), smoothstep(0.9, 0.25, pixel))
   crimp = 1.0 + over * 0.16 * smoothstep(1.0, 0.35, pixel)
-  warp_shows = coverage((fract(x) - 0.5).abs() - 0.13, pixel) * smoothstep(0.0, -0.3, over)
-  (dyed * (slub * crimp)).mix(warp_color * 0.5, warp_shows * smoothstep(0.6, 0.1, pixel) * 0.7)
+  warp_shows = coverage((fract(x) - 0.5).abs() - 0.17, pixel) * smoothstep(0.0, -0.3, over)
+  (dyed * (slub * crimp)).mix(warp_color * 1.2, warp_shows * smoothstep(0.45, 0.1, pixel))
     * roundness
 }
 
