@@ -4,6 +4,7 @@ import gpu
 import graphics
 import widgets/tooltips
 import ./bench_panel { BenchPanel }
+import ./help { Help }
 import ./loom_panel { LoomPanel }
 import ./magnifier
 import ./pattern_book { Caption, PatternBook }
@@ -46,7 +47,7 @@ task play {
 }
 
 view Page() {
-  <main class="dark">
+  <main class="dark" on.keydown={help.press(event)}>
     <canvas
       role="img"
       aria-label="A workshop, with a skein on a tying frame and a loom that weaves it into cloth"
@@ -55,6 +56,7 @@ view Page() {
     <section class="dyeing" aria-label="The dyer's bench">
       <header>
         <h1>"Dyed Before It's Woven"</h1>
+        <Help/>
       </header>
       <Caption/>
       <BenchPanel/>

@@ -79,6 +79,12 @@ pub fn set_width(ends: Int) {
 
 pub fn nudge(by: Int) { set_width(@at_loom.loom.width + by) }
 
+// `direction` is 1 for wider and -1 for narrower.
+pub fn to_next_mark(direction: Int) {
+  beyond = @at_loom.marks.filter(mark => (mark.width - @at_loom.loom.width) * direction > 0)
+  if beyond.min_by(mark => mark.width * direction) is some(mark) { set_width(mark.width) }
+}
+
 pub fn set_pace(pace: Pace) { @at_loom.pace = pace }
 
 pub fn toggle_pause() { @at_loom.is_paused = not @at_loom.is_paused }

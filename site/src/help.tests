@@ -1,0 +1,31 @@
+import test_tabs { css, open_tab }
+
+with test_tabs
+
+test "the keys nudge the width and go from mark to mark, as far as the last" {
+  tab = open_tab("/")
+  for (key, width) in [("]", 178), (",", 177), (",", 154), ("[", 153), (".", 154), (".", 177)] {
+    tab.press(key)
+    expect tab.value("Width") == "{width}"
+  }
+
+  for _ in 0..4 { tab.press(".") }
+  expect tab.value("Width") == "222"
+}
+
+test "a dip by key can be undone by key" {
+  tab = open_tab("/")
+  tab.click("New skein")
+  tab.press("2")
+  expect tab.has_text(css(".caption"), "dip again")
+  tab.press("ctrl+z")
+  expect tab.has_text(css(".caption"), "Drag across the skein")
+}
+
+test "the sheet explains the craft and lists the keys" {
+  tab = open_tab("/")
+  tab.press("?")
+  expect tab.is_visible("How weft ikat works") and tab.is_visible("One end wider")
+  tab.click("Back to the loom")
+  expect not tab.is_visible("One end wider")
+}
