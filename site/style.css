@@ -7,12 +7,35 @@ body { margin: 0; background: #1d2226; }
 /* The canvas lies behind everything, and draws each thing where its element is. */
 canvas { position: absolute; inset: 0; z-index: -1; width: 100%; height: 100%; }
 
+/* The bench, the loom and the bolt stand side by side, and grow with the window's height. */
 main {
-  position: relative; isolation: isolate; height: 100dvh; padding: 12px 20px; background: none;
-  display: grid; grid-template: 100% / minmax(350px, min(29vw, 54dvh)) minmax(0, 100dvh) min(9vw, 15dvh);
-  justify-content: center; gap: 12px;
+  --height: max(100dvh, 600px);
+  position: relative; isolation: isolate; height: var(--height); padding: 14px 20px; background: none;
+  display: grid; justify-content: center; gap: 12px;
+  grid-template: 100% / minmax(350px, min(29vw, 0.54 * var(--height))) minmax(0, var(--height))
+    min(9vw, 0.15 * var(--height));
 }
 
-.dyeing { display: flex; flex-direction: column; gap: 10px; min-height: 0; }
-.dyeing header { display: flex; align-items: center; justify-content: space-between; gap: 8px; }
-h1 { margin: 0; font: italic 400 1.65rem / 1.2 var(--font-heading); color: #f6ecd6; }
+.dyeing { display: flex; flex-direction: column; gap: 8px; min-height: 0; }
+.dyeing > header { display: flex; align-items: center; justify-content: space-between; gap: 8px; }
+h1 { margin: 0; font: italic 400 clamp(1.6rem, 2.1vw, 2.4rem) / 1.2 var(--font-heading); color: #f6ecd6; }
+
+.no-gpu { position: fixed; top: 40%; left: 50%; translate: -50%; }
+
+/* In a narrow window the loom comes first, with the bench below it. */
+@media (max-width: 899px) {
+  main {
+    height: auto; min-height: 100dvh; padding: 12px; gap: 8px 6px;
+    grid-template: auto min(85dvh, 100vw + 130px) auto auto auto / minmax(0, 1fr) 12%;
+  }
+  .dyeing { display: contents; }
+  .dyeing > * { grid-column: 1 / -1; justify-self: center; width: min(100%, 480px); }
+  .dyeing > header { grid-row: 1; width: 100%; }
+  .weaving { grid-area: 2 / 1; }
+  #bolt { grid-area: 2 / 2; }
+}
+
+dialog { width: min(44rem, 100% - 2rem); max-width: none; }
+dialog h2:focus-visible { outline: none; }
+dialog p { color: inherit; }
+dl.shortcuts { display: grid; grid-template-columns: repeat(auto-fit, minmax(12rem, 1fr)); column-gap: 2rem; }

@@ -72,6 +72,6 @@ view Page() {
       on.pointerleave={magnifier.put_down()}
     ></div>
     <tooltips.Tooltips/>
-    if @has_gpu == false { <p class="alert danger">"This page needs WebGPU."</p> }
+    if @has_gpu == false { <p class="alert danger no-gpu">"This page needs WebGPU."</p> }
   </main>
 }

@@ -89,3 +89,16 @@ test "the glass magnifies the cloth under the pointer, and shows the bolt's from
   expect on_loom(tab, 43.5 + 14.0, 146.0) == :yellow
   expect List.filled_by(6, k => on_loom(tab, 235.0, 110.0 + F64(k) * 9.0)).has(:blue)
 }
+
+test "on a phone, the bench is below the loom, and a finger ties the skein" {
+  set_time_limit(4m)
+  tab = open_workshop(390, 800)
+  (loom, bench) = (tab.bounding_box(css("#loom")), tab.bounding_box(css("#bench")))
+  expect bench.y > loom.y + loom.height and bench.width > 300.0
+  expect not tab.overflows_horizontally(css("html"))
+
+  tab.finger_down(css("#skein"), 40.0, 40.0)
+  tab.finger_move(css("#skein"), 90.0, 40.0)
+  tab.finger_up()
+  expect tab.is_visible("Now choose a jar. What's tied will stay white.")
+}

@@ -1,8 +1,9 @@
+.bench-panel { flex: 1; min-height: 0; display: flex; flex-direction: column; justify-content: center; gap: 10px; }
 .toolbar { display: flex; flex-wrap: wrap; align-items: center; justify-content: center; gap: 8px; }
 .toolbar select { width: auto; }
 
 /* The bench is 219 ends by 250, and as large as fits. --end turns the scene's units into lengths. */
-.bench-room { flex: 1; min-height: 0; container-type: size; display: grid; place-items: center; }
+.bench-room { width: 100%; aspect-ratio: 219 / 250; min-height: 0; container-type: size; display: grid; place-items: center; }
 #bench {
   --end: min(100cqw / 219, 100cqh / 250);
   position: relative; width: calc(219 * var(--end)); height: calc(250 * var(--end));
@@ -17,11 +18,12 @@
 /* Each button lies over a jar that the scene draws. */
 .jars {
   position: absolute; left: calc(13.5 * var(--end)); top: calc(198 * var(--end));
-  width: calc(192 * var(--end)); height: calc(53 * var(--end));
+  width: calc(192 * var(--end)); height: calc(51 * var(--end));
   display: grid; grid-template-columns: repeat(4, minmax(0, 1fr));
 }
 .jars button {
   display: flex; align-items: end; justify-content: center; height: 100%; padding: 0; opacity: 1;
-  border-radius: 12px; font-weight: 600; color: #f6ecd6; text-shadow: 0 1px 3px #000;
+  border-radius: 12px; font-size: clamp(11px, 6.6 * var(--end), 17px); line-height: calc(13 * var(--end)); font-weight: 600;
+  color: #f6ecd6; text-shadow: 0 1px 3px #000;
 }
 .jars button:hover { background: radial-gradient(closest-side, #fff3, #fff0); }

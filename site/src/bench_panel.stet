@@ -5,14 +5,16 @@ import ./studio
 import ./workshop/brush { Brush, Fold, Touch }
 
 pub view BenchPanel() {
-  <Tools/>
-  <div class="bench-room">
-    <div id="bench">
-      <SkeinSurface/>
-      <Jars/>
+  <div class="bench-panel">
+    <Tools/>
+    <div class="bench-room">
+      <div id="bench">
+        <SkeinSurface/>
+        <Jars/>
+      </div>
     </div>
+    <Actions/>
   </div>
-  <Actions/>
 }
 
 var tool = Brush {}

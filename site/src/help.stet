@@ -49,7 +49,7 @@ pub view Help() {
   </button>
   if @is_open {
     <dialog.Dialog aria-label="How weft ikat works" on.close={@is_open = false}>
-      <h2>"How weft ikat works"</h2>
+      <h2 tabindex="-1" autofocus>"How weft ikat works"</h2>
       <p>
         "The skein is one long thread, wound back and forth. Whatever you tie off takes no dye, so "
         "tie, dip, tie some more and dip again. Marigold and indigo make green."

@@ -35,6 +35,11 @@
 
 .controls { display: flex; flex-wrap: wrap; align-items: center; justify-content: center; gap: 8px 16px; }
 .controls, .report { padding-left: 7%; }
+@media (max-width: 599px) {
+  .controls, .report { padding-left: 0; }
+  .report { min-height: 3em; }
+  .tag { padding: 2px 3px; }
+}
 .stepper { display: flex; align-items: center; gap: 8px; }
 .stepper span { min-width: 7.2em; text-align: center; font-variant-numeric: tabular-nums; }
-.report { margin: 0; min-height: 1.5em; text-align: center; color: var(--muted-foreground); }
+.report { margin: 0; min-height: 1.5em; text-align: center; color: #d6cdbc; }

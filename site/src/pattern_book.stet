@@ -19,21 +19,23 @@ fn hint(work: Skein) -> Text {
 }
 
 pub view PatternBook() {
-  <div class="book-heading">
-    <h2>"Or ask the teacher for"</h2>
-    <label>
-      <input
-        type="checkbox"
-        role="switch"
-        checked={studio.teacher.is_demonstrating()}
-        on.change={studio.set_demonstrating(checked)}
-      />
-      "Let her carry on"
-    </label>
-  </div>
-  <div class="book" role="group" aria-label="Pattern book">
-    for pattern in Pattern.all {
-      <button class="small" on.click={studio.ask_for(pattern)}>{pattern.label}</button>
-    }
+  <div>
+    <div class="book-heading">
+      <h2>"Or ask the teacher for"</h2>
+      <label>
+        <input
+          type="checkbox"
+          role="switch"
+          checked={studio.teacher.is_demonstrating()}
+          on.change={studio.set_demonstrating(checked)}
+        />
+        "Let her carry on"
+      </label>
+    </div>
+    <div class="book" role="group" aria-label="Pattern book">
+      for pattern in Pattern.all {
+        <button class="small" on.click={studio.ask_for(pattern)}>{pattern.label}</button>
+      }
+    </div>
   </div>
 }
