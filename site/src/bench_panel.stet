@@ -19,9 +19,10 @@ pub view BenchPanel() {
 
 var tool = Brush {}
 
-// Where the pointer last was on the skein, and whether it's held down.
+// Where the pointer last was on the skein, and which pointer is held down, if any is.
 var pointer: Touch? = none
-var is_stroking = false
+var stroking_id: Int? = none
+live is_stroking = @stroking_id is not none
 
 live is_dipping = studio.at_bench.is_dipping()
 
@@ -37,13 +38,17 @@ fn touch_of(event: PointerEvent) -> Touch {
 }
 
 fn press(event: PointerEvent) {
-  if event.button != 0 { return }
-  (@pointer, @is_stroking) = (touch_of(event), true)
+  if event.button != 0 or @is_stroking { return }
+  (@pointer, @stroking_id) = (touch_of(event), event.id)
   studio.begin_stroke()
   follow(event)
 }
 
+// A second finger is ignored, or the stroke would zigzag between the two.
+fn is_other_finger(event: PointerEvent) -> Bool { @is_stroking and @stroking_id != event.id }
+
 fn follow(event: PointerEvent) {
+  if is_other_finger(event) { return }
   to = touch_of(event)
   if @is_stroking {
     studio.set_ties(@tool.covers(@pointer else to, to), @tool.is_tying)
@@ -52,7 +57,9 @@ fn follow(event: PointerEvent) {
   @pointer = to
 }
 
-fn release() { (@pointer, @is_stroking) = (none, false) }
+fn release(event: PointerEvent) {
+  if not is_other_finger(event) { (@pointer, @stroking_id) = (none, none) }
+}
 
 view SkeinSurface() {
   <div
@@ -61,9 +68,9 @@ view SkeinSurface() {
     aria-label="The skein. Drag across it to tie it off."
     on.pointerdown={press(event)}
     on.pointermove={follow(event)}
-    on.pointerup={release()}
-    on.pointercancel={release()}
-    on.pointerleave={release()}
+    on.pointerup={release(event)}
+    on.pointercancel={release(event)}
+    on.pointerleave={release(event)}
   ></div>
 }
 

@@ -57,3 +57,19 @@ test "each jar's button lies over that dye" {
       == color
   }
 }
+
+test "a second finger ties nothing" {
+  set_time_limit(4m)
+  tab = open_workshop()
+  tab.type("Fold", "No fold")
+  box = tab.bounding_box(css("#skein"))
+  tab.finger_down(css("#skein"), box.width * 0.1, box.height * 0.52)
+  tab.finger_down(css("#skein"), box.width * 0.9, box.height * 0.52, finger: 2)
+  tab.finger_move(css("#skein"), box.width * 0.8, box.height * 0.52, finger: 2)
+  tab.finger_up(finger: 2)
+  tab.finger_move(css("#skein"), box.width * 0.3, box.height * 0.52)
+  tab.finger_up()
+  draw(tab)
+  expect on_spot(tab, 15, 15).has(:brown)
+  for column in [30, 52] { expect on_spot(tab, column, 15) == [:white, :white, :white] }
+}

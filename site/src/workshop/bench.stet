@@ -15,6 +15,7 @@ pub type Bench {
   pub readonly vat: Dye = :indigo,
   pub readonly last_dip: Dip? = none,
   history: undo.History<Skein> = undo.History<Skein>.new(max_steps: 50),
+  is_stroke_new: Bool = false,
 }
 
 pub fn Bench.new(take work: Skein = Skein()) -> Bench { Bench { work } }
@@ -27,12 +28,11 @@ pub fn Bench.step(edit self, seconds: F32) {
 }
 
 // A stroke is undone as a whole, however many calls to `set_ties` it takes.
-pub fn Bench.begin_stroke(edit self) {
-  if not @is_dipping() { @history.record(@work) }
-}
+pub fn Bench.begin_stroke(edit self) { @is_stroke_new = true }
 
 pub fn Bench.set_ties(edit self, spots: [Spot], is_tied: Bool) {
   if @is_dipping() { return }
+  if replace(edit @is_stroke_new, false) { @history.record(@work) }
   for spot in spots { @work.set_tie(spot, is_tied) }
 }
 

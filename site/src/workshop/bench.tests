@@ -31,3 +31,14 @@ test "undo takes back a fresh start, a dip and a whole stroke, in turn" {
 
   expect not bench.can_undo()
 }
+
+test "a stroke that begins during a dip is undone apart from that dip" {
+  var bench = Bench()
+  bench.dip(:madder)
+  dipped = copy bench.work
+  bench.begin_stroke()
+  bench.step(dip_seconds)
+  bench.set_ties([1], true)
+  bench.undo()
+  expect bench.work == dipped
+}
