@@ -70,7 +70,7 @@ fn surprise(seed: u32) -> Picture {
   while rings.size < 50 {
     // Every other ring is the ground, which is the palette's first color.
     color = if color == 0 { 1 + rng.below(palette.size - 1) } else { 0 }
-    rings.grow_by(2 + rng.below(3), ink(palette[color]))
+    rings.grow_by(3 + rng.below(3), ink(palette[color]))
   }
 
   (across, up) = ([10, 15, 15, 30][rng.below(4)], [8, 16, 16][rng.below(3)])
