@@ -1,5 +1,7 @@
 import test_tabs { BrowserTab, css, open_tab, wait }
-import ./looking { color_on_loom, draw, on_bolt, on_loom, open_workshop, point_on_loom, stroke }
+import ./looking {
+  color_on_loom, draw, on_bench, on_bolt, on_loom, open_workshop, point_on_loom, stroke,
+}
 
 with test_tabs
 
@@ -101,4 +103,35 @@ test "on a phone, the bench is below the loom, and a finger ties the skein" {
   tab.finger_move(css("#skein"), 90.0, 40.0)
   tab.finger_up()
   expect tab.is_visible("Now choose a jar. What's tied will stay white.")
+}
+
+// Nine repeats of the stars take the cloth past the end of the GPU's ring of 2048 rows.
+test "the cloth is still right after the oldest rows have been cut off and written over" {
+  set_time_limit(4m)
+  tab = open_workshop()
+  tab.click("Fast")
+  wait(36s)
+  tab.click("Pause")
+  tab.lose_gpu(1s)
+  wait(6s)
+  draw(tab)
+  expect on_loom(tab, 44.0, 120.0) == :green and on_loom(tab, 44.0, 146.0) == :red
+  expect on_loom(tab, 88.0, 211.0) == :yellow
+  expect on_bolt(tab, 88.0, 50.0 + 8.0 * 96.0) == :red
+}
+
+test "a wet skein drips, and its thread is seen running to the reel" {
+  set_time_limit(4m)
+  tab = open_workshop()
+  tab.click("Dip in madder")
+  wait(2300ms)
+  tab.click("Weave it")
+  draw(tab)
+  expect List.filled_by(90, k => on_bench(tab, F64(k) * 2.0, 163.0)).has(:red)
+  expect List.filled_by(70, k => on_bench(tab, 196.0 + F64(k) * 0.7, 90.0)).has(:red)
+}
+
+test "nothing that a visitor clicks or types at random breaks the page" {
+  set_time_limit(4m)
+  open_workshop().run_random_steps(60)
 }

@@ -1,5 +1,5 @@
 import test_tabs { css, open_tab, wait }
-import ./looking { color_on_loom, draw, on_loom, open_workshop }
+import ./looking { Hue, color_on_loom, draw, on_loom, open_workshop }
 
 with test_tabs
 
@@ -62,3 +62,22 @@ test "a new width shows at once as a ghost on the warp, which then fades" {
   draw(tab)
   expect (color_on_loom(tab, 135.0, 56.0).r - bare.r).abs() < 25
 }
+
+test "easing leaves loops of dyed thread at both edges" {
+  set_time_limit(4m)
+  tab = open_workshop()
+  tab.type("Width", "180")
+  wait(6s)
+  tab.click("Weave 177 ends wide")
+  expect tab.is_visible("Easing the turns at the edges, to bring the rows into line.")
+  wait(4s)
+  tab.click("Pause")
+  draw(tab)
+
+  for x in [-4.0, 181.0] {
+    expect List.filled_by(10, k => on_loom(tab, x, 88.0 + F64(k))).any(is_dyed)
+    expect not List.filled_by(5, k => on_loom(tab, x, 160.0 + F64(k))).any(is_dyed)
+  }
+}
+
+fn is_dyed(seen: Hue) -> Bool { seen is not :dark | :brown }
