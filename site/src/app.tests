@@ -1,6 +1,6 @@
-import test_tabs { BrowserTab, css, open_tab, wait }
+import test_tabs { BrowserTab, TestColor, css, open_tab, wait }
 import ./looking {
-  color_on_loom, draw, on_bench, on_bolt, on_loom, open_workshop, point_on_loom, stroke,
+  is_dyed, color_on_loom, draw, on_bench, on_bolt, on_loom, open_workshop, point_on_loom, stroke,
 }
 
 with test_tabs
@@ -29,7 +29,7 @@ fn shuttle_places(tab: BrowserTab) -> List<Int> {
   List.filled_by(21, k => k * 10 - 10).filter(x => color_on_loom(tab, F64(x), 75.3).r > 140)
 }
 
-test "the reel holds the dyed thread, and the shuttle crosses the warp" {
+test "the dyed thread runs from the reel, and the shuttle crosses the warp" {
   set_time_limit(4m)
   tab = open_workshop()
   draw(tab)
@@ -37,6 +37,7 @@ test "the reel holds the dyed thread, and the shuttle crosses the warp" {
   wait(100ms)
   draw(tab)
   second = shuttle_places(tab)
+  expect List.filled_by(9, k => on_loom(tab, 19.0, 33.0 + F64(k) * 0.5)).any(is_dyed)
   expect 1 <= first.size <= 3 and 1 <= second.size <= 3 and first != second
   expect List
     .filled_by(11, k => on_loom(tab, -44.0 + F64(k), 48.0))
@@ -105,6 +106,10 @@ test "on a phone, the bench is below the loom, and a finger ties the skein" {
   expect tab.is_visible("Now choose a jar. What's tied will stay white.")
 }
 
+fn down_the_cloth(tab: BrowserTab) -> List<TestColor> {
+  List.filled_by(12, k => color_on_loom(tab, 44.0, 90.0 + F64(k) * 9.0))
+}
+
 // Nine repeats of the stars take the cloth past the end of the GPU's ring of 2048 rows.
 test "the cloth is still right after the oldest rows have been cut off and written over" {
   set_time_limit(4m)
@@ -112,9 +117,14 @@ test "the cloth is still right after the oldest rows have been cut off and writt
   tab.click("Fast")
   wait(36s)
   tab.click("Pause")
+  draw(tab)
+  row_by_row = down_the_cloth(tab)
+
+  // A new GPU is sent all the rows at once, on both sides of the ring's end.
   tab.lose_gpu(1s)
   wait(6s)
   draw(tab)
+  expect down_the_cloth(tab) == row_by_row
   expect on_loom(tab, 44.0, 120.0) == :green and on_loom(tab, 44.0, 146.0) == :red
   expect on_loom(tab, 88.0, 211.0) == :yellow
   expect on_bolt(tab, 88.0, 50.0 + 8.0 * 96.0) == :red

@@ -73,3 +73,16 @@ test "a second finger ties nothing" {
   expect on_spot(tab, 15, 15).has(:brown)
   for column in [30, 52] { expect on_spot(tab, column, 15) == [:white, :white, :white] }
 }
+
+test "the spots that a touch would tie light up under the pointer, and in its mirror image" {
+  set_time_limit(4m)
+  tab = open_workshop()
+  tab.type("Fold", "Mirror")
+  (box, canvas) = (tab.bounding_box(css("#skein")), css("canvas"))
+  tab.point_at(css("#skein"), box.width * 0.2, box.height * 0.515)
+  draw(tab)
+  for across in [0.2, 0.5, 0.8] {
+    seen = tab.color_at(canvas, box.x + box.width * across, box.y + box.height * 0.515)
+    expect (seen.g > seen.r + 20) == (across != 0.5)
+  }
+}

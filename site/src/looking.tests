@@ -45,6 +45,9 @@ pub fn hue(color: TestColor) -> Hue {
   :dark
 }
 
+// Whether it's thread, and not the wall or the wood.
+pub fn is_dyed(seen: Hue) -> Bool { seen is not :dark | :brown }
+
 // The color at a point in a stage, whose x runs from `left` to `right` across its element.
 fn color_in(tab: BrowserTab, element: Str, left: F32, right: F32, x: F64, y: F64) -> TestColor {
   (box, canvas) = (tab.bounding_box(css(element)), tab.bounding_box(css("canvas")))

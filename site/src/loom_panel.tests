@@ -1,5 +1,5 @@
 import test_tabs { css, open_tab, wait }
-import ./looking { Hue, color_on_loom, draw, on_loom, open_workshop }
+import ./looking { is_dyed, color_on_loom, draw, on_loom, open_workshop }
 
 with test_tabs
 
@@ -79,5 +79,3 @@ test "easing leaves loops of dyed thread at both edges" {
     expect not List.filled_by(5, k => on_loom(tab, x, 160.0 + F64(k))).any(is_dyed)
   }
 }
-
-fn is_dyed(seen: Hue) -> Bool { seen is not :dark | :brown }
