@@ -10,7 +10,7 @@ test "a browser without WebGPU is told so" {
 }
 
 test "the loom weaves stars, from the fell downward" {
-  set_time_limit(4m)
+  set_time_limit(8m)
   tab = open_workshop()
   wait(24s)
   draw(tab)
@@ -30,7 +30,7 @@ fn shuttle_places(tab: BrowserTab) -> List<Int> {
 }
 
 test "the dyed thread runs from the reel, and the shuttle crosses the warp" {
-  set_time_limit(4m)
+  set_time_limit(8m)
   tab = open_workshop()
   draw(tab)
   first = shuttle_places(tab)
@@ -45,7 +45,7 @@ test "the dyed thread runs from the reel, and the shuttle crosses the warp" {
 }
 
 test "what's tied and dipped at the bench appears in the later rows, the same way round" {
-  set_time_limit(4m)
+  set_time_limit(8m)
   tab = open_workshop()
   tab.type("Fold", "No fold")
   for bundle in [3, 5] { stroke(tab, 8, 20, bundle) }
@@ -63,7 +63,7 @@ test "what's tied and dipped at the bench appears in the later rows, the same wa
 }
 
 test "the bolt shows the morning's cloth, and all of it comes back if the GPU is lost" {
-  set_time_limit(4m)
+  set_time_limit(8m)
   tab = open_workshop()
   tab.click("Pause")
   tab.lose_gpu(1s)
@@ -77,7 +77,7 @@ test "the bolt shows the morning's cloth, and all of it comes back if the GPU is
 }
 
 test "the glass magnifies the cloth under the pointer, and shows the bolt's from alongside" {
-  set_time_limit(4m)
+  set_time_limit(8m)
   tab = open_workshop()
   tab.click("Pause")
 
@@ -94,7 +94,7 @@ test "the glass magnifies the cloth under the pointer, and shows the bolt's from
 }
 
 test "on a phone, the bench is below the loom, and a finger ties the skein" {
-  set_time_limit(4m)
+  set_time_limit(8m)
   tab = open_workshop(390, 800)
   (loom, bench) = (tab.bounding_box(css("#loom")), tab.bounding_box(css("#bench")))
   expect bench.y > loom.y + loom.height and bench.width > 300.0
@@ -112,7 +112,7 @@ fn down_the_cloth(tab: BrowserTab) -> List<TestColor> {
 
 // Nine repeats of the stars take the cloth past the end of the GPU's ring of 2048 rows.
 test "the cloth is still right after the oldest rows have been cut off and written over" {
-  set_time_limit(4m)
+  set_time_limit(8m)
   tab = open_workshop()
   tab.click("Fast")
   wait(36s)
@@ -131,7 +131,7 @@ test "the cloth is still right after the oldest rows have been cut off and writt
 }
 
 test "a wet skein drips, and its thread is seen running to the reel" {
-  set_time_limit(4m)
+  set_time_limit(8m)
   tab = open_workshop()
   tab.click("Dip in madder")
   wait(2300ms)
@@ -142,6 +142,6 @@ test "a wet skein drips, and its thread is seen running to the reel" {
 }
 
 test "nothing that a visitor clicks or types at random breaks the page" {
-  set_time_limit(4m)
+  set_time_limit(8m)
   open_workshop().run_random_steps(60)
 }

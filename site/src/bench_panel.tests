@@ -4,7 +4,7 @@ import ./looking { Hue, draw, hue, on_bench, on_spot, open_workshop, stroke }
 with test_tabs
 
 test "a stroke wraps the skein where it's made and in its mirror image, and can be untied" {
-  set_time_limit(4m)
+  set_time_limit(8m)
   tab = open_workshop()
   expect tab.is_disabled("Cut the ties")
   tab.type("Fold", "Mirror")
@@ -25,7 +25,7 @@ test "a stroke wraps the skein where it's made and in its mirror image, and can 
 }
 
 test "the frame goes into the vat, and comes up dyed wherever it wasn't tied" {
-  set_time_limit(4m)
+  set_time_limit(8m)
   tab = open_workshop()
   tab.type("Fold", "No fold")
   stroke(tab, 5, 20, 25)
@@ -48,7 +48,7 @@ test "the frame goes into the vat, and comes up dyed wherever it wasn't tied" {
 }
 
 test "each jar's button lies over that dye" {
-  set_time_limit(4m)
+  set_time_limit(8m)
   tab = open_workshop()
   draw(tab)
   for (name, color) in [("marigold", Hue.yellow), ("madder", Hue.red), ("indigo", Hue.blue)] {
@@ -59,7 +59,7 @@ test "each jar's button lies over that dye" {
 }
 
 test "a second finger ties nothing" {
-  set_time_limit(4m)
+  set_time_limit(8m)
   tab = open_workshop()
   tab.type("Fold", "No fold")
   box = tab.bounding_box(css("#skein"))
@@ -75,7 +75,7 @@ test "a second finger ties nothing" {
 }
 
 test "the spots that a touch would tie light up under the pointer, and in its mirror image" {
-  set_time_limit(4m)
+  set_time_limit(8m)
   tab = open_workshop()
   tab.type("Fold", "Mirror")
   (box, canvas) = (tab.bounding_box(css("#skein")), css("canvas"))

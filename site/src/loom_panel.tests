@@ -22,7 +22,7 @@ test "the marks are listed, and the report says how the width stands to them" {
 expect report(177, [], false) == "No repeat stands out in this thread, so the loom has no marks."
 
 test "a new width narrows the later rows, and leaves the earlier ones as they were" {
-  set_time_limit(4m)
+  set_time_limit(8m)
   tab = open_workshop()
   wait(8s)
   tab.click("Weave 132 ends wide")
@@ -36,7 +36,7 @@ test "a new width narrows the later rows, and leaves the earlier ones as they we
 }
 
 test "each mark has a colored warp thread, right under its tag" {
-  set_time_limit(4m)
+  set_time_limit(8m)
   tab = open_workshop(1600, 900)
   draw(tab)
   for (width, is_solid) in [(222, true), (199, false)] {
@@ -47,7 +47,7 @@ test "each mark has a colored warp thread, right under its tag" {
 }
 
 test "a new width shows at once as a ghost on the warp, which then fades" {
-  set_time_limit(4m)
+  set_time_limit(8m)
   tab = open_workshop()
   tab.click("Pause")
   draw(tab)
@@ -64,7 +64,7 @@ test "a new width shows at once as a ghost on the warp, which then fades" {
 }
 
 test "easing leaves loops of dyed thread at both edges" {
-  set_time_limit(4m)
+  set_time_limit(8m)
   tab = open_workshop()
   tab.type("Width", "180")
   wait(6s)

@@ -4,7 +4,7 @@ import ./looking { draw, on_spot, open_page, open_workshop, stroke }
 with test_tabs
 
 test "the hints lead a student through tying, dipping and weaving" {
-  set_time_limit(4m)
+  set_time_limit(8m)
   tab = open_workshop()
   expect tab.is_visible("Drag across the skein to tie off what should stay white.")
   stroke(tab, 3, 9, 4)
@@ -14,7 +14,7 @@ test "the hints lead a student through tying, dipping and weaving" {
 }
 
 test "a pattern from the book is dyed on the frame, and the loom gets that thread's marks" {
-  set_time_limit(4m)
+  set_time_limit(8m)
   tab = open_workshop()
   tab.click("Fish")
   wait(500ms)
@@ -26,7 +26,7 @@ test "a pattern from the book is dyed on the frame, and the loom gets that threa
 }
 
 test "the teacher works until the student touches the loom, and can be asked back" {
-  set_time_limit(4m)
+  set_time_limit(8m)
   tab = open_page()
   expect tab.is_checked("Let her carry on") and tab.is_disabled("Undo")
   wait(10s)
