@@ -83,14 +83,23 @@ pub fn on_spot(tab: BrowserTab, column: Int, bundle: Int) -> List<Hue> {
   [0.6, 1.5, 2.4].map(along => on_bench(tab, F64(column) * 3.0 + along, y))
 }
 
+fn point_at_spot(tab: BrowserTab, spot: (Int, Int)) {
+  (box, (column, bundle)) = (tab.bounding_box(css("#skein")), spot)
+  y = (31.5 - F64(bundle)) / 32.0 * box.height
+  tab.point_at(css("#skein"), (F64(column) + 0.5) / 61.0 * box.width, y)
+}
+
+// Drags straight from one spot to another. Each is a column and a bundle.
+pub fn stroke_between(tab: BrowserTab, from: (Int, Int), to: (Int, Int)) {
+  point_at_spot(tab, from)
+  tab.pointer_down()
+  point_at_spot(tab, to)
+  tab.pointer_up()
+}
+
 // Drags along one bundle.
 pub fn stroke(tab: BrowserTab, from_column: Int, to_column: Int, bundle: Int) {
-  box = tab.bounding_box(css("#skein"))
-  y = (31.5 - F64(bundle)) / 32.0 * box.height
-  tab.point_at(css("#skein"), (F64(from_column) + 0.5) / 61.0 * box.width, y)
-  tab.pointer_down()
-  tab.point_at(css("#skein"), (F64(to_column) + 0.5) / 61.0 * box.width, y)
-  tab.pointer_up()
+  stroke_between(tab, (from_column, bundle), (to_column, bundle))
 }
 
 pub fn on_loom(tab: BrowserTab, x: F64, y: F64) -> Hue { hue(color_on_loom(tab, x, y)) }

@@ -1,5 +1,5 @@
-import test_tabs { css, open_tab, wait }
-import ./looking { is_dyed, color_on_loom, draw, on_loom, open_workshop }
+import test_tabs { BrowserTab, css, open_tab, wait }
+import ./looking { is_dyed, color_on_loom, draw, on_loom, open_workshop, stroke_between }
 
 with test_tabs
 
@@ -20,6 +20,68 @@ test "the marks are listed, and the report says how the width stands to them" {
 }
 
 expect report(177, [], false) == "No repeat stands out in this thread, so the loom has no marks."
+
+fn dip_and_weave(tab: BrowserTab) {
+  tab.click("Dip in indigo")
+  wait(3s)
+  tab.click("Weave it")
+}
+
+fn weave_stroke(tab: BrowserTab, size: Str, fold: Str, from: (Int, Int), to: (Int, Int)) {
+  tab.click("New skein")
+  tab.click(size)
+  tab.type("Fold", fold)
+  stroke_between(tab, from, to)
+  dip_and_weave(tab)
+}
+
+// The gold tags, and then the blue ones.
+fn tags(tab: BrowserTab) -> (Text, Text) {
+  (tab.texts(css(".tag.rows-2")).join(" "), tab.texts(css(".tag:not(.rows-2)")).join(" "))
+}
+
+fn lined_up(percent: Int) -> Text {
+  "Lined up: {percent}% of the thread repeats after 360 ends, which is 2 rows."
+}
+
+const easing_report = "Easing the turns at the edges, to bring the rows into line."
+
+test "a student's own picture has a gold tag at 177, which eases it back after a drift" {
+  set_time_limit(8m)
+  tab = open_workshop()
+  weave_stroke(tab, "Fine", "Large tiles", (8, 26), (21, 14))
+  expect tags(tab) == ("87 132 177 223", "110") and tab.is_visible(lined_up(92))
+
+  // The loom weaves five rows a second.
+  tab.click("Wider")
+  wait(5s)
+  expect tab.is_visible("Drifting: 1 end wider than the mark at 177.")
+  tab.click("Weave 177 ends wide")
+  expect tab.is_visible(easing_report)
+  wait(5600ms)
+  expect tab.is_visible(lined_up(92))
+}
+
+test "177 is gold where 178 matches better, where a plaid does, and where nothing stands out" {
+  set_time_limit(8m)
+  tab = open_workshop()
+  weave_stroke(tab, "Fine", "No fold", (35, 15), (46, 25))
+  expect tags(tab) == ("177", "87")
+  weave_stroke(tab, "Broad", "Large tiles", (48, 14), (32, 14))
+  expect tags(tab) == ("87 177", "102 110") and tab.is_visible(lined_up(91))
+  weave_stroke(tab, "Broad", "No fold", (25, 16), (20, 16))
+  expect tab.texts(css(".tag.rows-2")).has("177") and tab.is_visible(lined_up(99))
+  weave_stroke(tab, "Fine", "No fold", (10, 16), (40, 16))
+  expect tags(tab) == ("177", "") and tab.is_visible(lined_up(97))
+}
+
+test "a thread of one shade has no tags" {
+  set_time_limit(8m)
+  tab = open_workshop()
+  dip_and_weave(tab)
+  expect tags(tab) == ("", "")
+  expect tab.is_visible("No repeat stands out in this thread, so the loom has no marks.")
+}
 
 test "a new width narrows the later rows, and leaves the earlier ones as they were" {
   set_time_limit(8m)
@@ -69,7 +131,7 @@ test "easing leaves loops of dyed thread at both edges" {
   tab.type("Width", "180")
   wait(6s)
   tab.click("Weave 177 ends wide")
-  expect tab.is_visible("Easing the turns at the edges, to bring the rows into line.")
+  expect tab.is_visible(easing_report)
   wait(4s)
   tab.click("Pause")
   draw(tab)

@@ -10,6 +10,28 @@ test "every pattern takes several baths, and lines up at the frame's width and a
   }
 }
 
+table usual_tags(pattern: Pattern) -> Str {
+  :stars or :surprise     => "87/2 109/4 117/6 132/2 154/4 177/2 199/4 222/2"
+  :stripes                => "87/2 117/6 132/4 147/6 177/2 207/6 222/4 237/6"
+  :pomegranates or :wells => "87/2 109/4 117/6 132/2 154/4 162/6 177/2 199/4 222/2"
+  :lozenges or :flames    => "87/2 102/4 117/2 132/4 147/2 162/4 177/2 207/2 237/2"
+  :fish                   => "87/4 117/6 177/2"
+}
+
+// Each tag is written as its width and its rows.
+fn tags_of(picture: Picture) -> Text {
+  marks = repeats.find_marks(Thread.unwind(picture.dyed()))
+  marks.map(mark => "{mark.width}/{mark.rows}").join(" ")
+}
+
+test "each pattern has its usual tags" {
+  for pattern in Pattern.all { expect tags_of(pattern.picture(1)) == usual_tags(pattern) }
+}
+
+test "a surprise whose repeats don't suggest the frame's width has a tag there too" {
+  expect tags_of(Pattern.surprise.picture(478)) == "87/2 132/2 177/2"
+}
+
 test "a surprise always has more than one color" (seed: u32) {
   shades = Pattern.surprise.picture(seed).shades
   expect shades.any(shade => shade != shades[0])
