@@ -1,7 +1,7 @@
 // Finds the widths at which a thread's colors line up. It looks only at the thread, and knows
 // nothing of how the skein was tied.
 import ./loom { Width }
-import ./thread { Thread, length, turn_length }
+import ./thread { Thread, frame_width, length, turn_length }
 
 // The shuttle is back where it started after two rows, so colors can only stack up after an even
 // number. Two make a solid picture, and four or six interleave it into checks and plaids.
@@ -34,6 +34,13 @@ spec fn is_measured(mark: Mark, weft: Thread) -> Bool {
 // The best widths for a thread, from the narrowest.
 pub fn find_marks(weft: Thread) -> List<Mark> {
   claim every mark in result { is_measured(mark, weft) }
+
+  // Any picture at all has a gold mark to come back to, and no other that could be taken for it.
+  spec has_picture = any shade in weft.shades { shade != weft.shades[0] }
+  claim if has_picture { result.any(mark => mark.width == frame_width and mark.rows == 2) }
+  claim if has_picture { result.count(mark => (mark.width - frame_width).abs() <= 7) == 1 }
+  claim if not has_picture { result.is_empty() }
+  claim result.size <= 9
 
   var marks = List<Mark>()
   for rows in row_counts {

@@ -1,4 +1,6 @@
 import ../craft/patterns { Pattern }
+import ./brush { Brush, Touch }
+import ./student { Design, Detours, Dyeing, is_picture, wander, weave_rows }
 
 fn weaving(pattern: Pattern) -> Weaver { Weaver(Loom(Thread.unwind(pattern.picture(1).dyed()))) }
 
@@ -27,6 +29,48 @@ test "the turns are eased at a marked width, if that's wanted" (eases: Bool) {
   weaver.set_width(177)
   weave_for(edit weaver, 6)
   expect (easing.lead(weaver.loom) == 0) == eases
+}
+
+// Goes back to 177 with easing on, and checks that the picture is there after 28 rows of that
+// width, and that the cloth has all of the thread that's been used.
+fn expect_way_back(take weaver: Weaver) {
+  weaver.eases = true
+  weaver.set_width(177)
+  if weaver.loom.next_width() != 177 { weave_rows(edit weaver, 1) }
+  weave_rows(edit weaver, 28)
+  first = weaver.loom.rows.size
+  weave_rows(edit weaver, thread.passes)
+  expect is_picture(weaver.loom.rows[first..], weaver.loom.weft)
+
+  unpicked = weaver.loom.rows.flat_map(row => {
+    (if row.heading == :rightward { row.cells } else { row.cells.reversed() }) + row.turn
+  })
+
+  expect unpicked == List.filled_by(unpicked.size, at => weaver.loom.weft.at(at))
+}
+
+test "whatever a student dyes and wherever she wanders, 177 brings her picture back" (
+  design: Design,
+  detours: Detours,
+) {
+  set_time_limit(4m)
+  var weaver = Weaver(Loom(design.weft()))
+  wander(edit weaver, detours)
+  expect_way_back(weaver)
+}
+
+test "a fine line in large tiles comes back after 24 rows at 178" {
+  first = Dyeing {
+    brush: Brush { is_broad: false, fold: :tiles },
+    from: Touch { column: 8, bundle: 26 },
+    to: Touch { column: 21, bundle: 14 },
+    bath: :indigo,
+  }
+
+  var weaver = Weaver(Loom(Design { first, more: [] }.weft()))
+  weaver.set_width(178)
+  weave_rows(edit weaver, 1 + 24)
+  expect_way_back(weaver)
 }
 
 test "a long day's weaving keeps only the newest rows" {
