@@ -1,5 +1,5 @@
 // The scale along the loom's top beam, and the colored warp threads that hang from it: one at each
-// suggested width, and one at the width that's chosen.
+// marked width, and one at the width that's chosen.
 import graphics as g
 import shading { Rgb, srgb, vec2 }
 import ../craft/loom
