@@ -60,8 +60,12 @@ pub view Help() {
         "picture splits in two and shears. Try that with stripes, and they gather into diamonds."
       </p>
       <p>
-        "The tags mark where the thread's own repeats fit the loom. At a gold one the colors line "
-        "up every two rows, and at a blue one every four or six, as a plaid."
+        "The gold tag in a square frame, at 177, is the frame's own width, and isn't a suggestion. "
+        "Choose it with “Ease the turns” on, and your picture comes back, whatever you tied."
+      </p>
+      <p>
+        "The other tags suggest where the thread's own repeats fit the loom. At a gold one the "
+        "colors line up every two rows, and at a blue one every four or six, as a plaid."
       </p>
       <shortcuts.Sheet commands={commands}/>
       <footer>

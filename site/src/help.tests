@@ -26,6 +26,7 @@ test "the sheet explains the craft and lists the keys" {
   tab = open_tab("/")
   tab.press("?")
   expect tab.is_visible("How weft ikat works") and tab.is_visible("One end wider")
+  expect tab.has_text(css("dialog"), "tag in a square frame, at 177, is the frame's own width")
   tab.click("Back to the loom")
   expect not tab.is_visible("One end wider")
 }

@@ -31,6 +31,8 @@
 }
 .tag.rows-4 { --drop: 1.9em; background: #9cc8ec; }
 .tag.rows-6 { --drop: 3.8em; background: #9cc8ec; }
+/* The frame's tag has a square frame of its own, which shows whether or not it's chosen. */
+.tag.framed { z-index: 1; border-radius: 0; box-shadow: 0 0 0 2px #4a2410, 0 0 0 4px #f0c25a, 1px 2px 4px 4px #0009; }
 .tag:hover, .tag[aria-pressed="true"] { background: #fff8e8; }
 
 .controls { display: flex; flex-wrap: wrap; align-items: center; justify-content: center; gap: 8px 16px; }

@@ -47,10 +47,11 @@ view Gauge() {
   for mark in @marks key mark.width {
     <button
       class="tag rows-{mark.rows}"
+      class.framed={mark.is_from_frame()}
       style.left="{percent_across(mark.width)}%"
       aria-label="Weave {mark.width} ends wide"
       aria-pressed={mark.width == @width}
-      data-tip={describe(mark)}
+      data-tip={tip(mark)}
       on.click={studio.set_width(mark.width)}
     >
       "{mark.width}"
@@ -109,6 +110,11 @@ view Controls() {
 
 fn describe(mark: Mark) -> Text {
   "{mark.percent()}% of the thread repeats after {mark.repeat} ends, which is {mark.rows} rows."
+}
+
+fn tip(mark: Mark) -> Text {
+  if not mark.is_from_frame() { return describe(mark) }
+  "The frame's own width, where your picture comes back. {describe(mark)}"
 }
 
 fn report(chosen: Int, found: [Mark], is_easing: Bool) -> Text {

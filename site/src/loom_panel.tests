@@ -21,6 +21,16 @@ test "the marks are listed, and the report says how the width stands to them" {
 
 expect report(177, [], false) == "No repeat stands out in this thread, so the loom has no marks."
 
+test "only the frame's tag is framed, and its tip says where it comes from" {
+  tab = open_tab("/")
+  expect tab.texts(css(".tag.framed")) == ["177"]
+  expect tab.attribute("Weave 177 ends wide", "data-tip")
+    == "The frame's own width, where your picture comes back. "
+      + "71% of the thread repeats after 360 ends, which is 2 rows."
+  expect tab.attribute("Weave 109 ends wide", "data-tip")
+    == "65% of the thread repeats after 448 ends, which is 4 rows."
+}
+
 fn dip_and_weave(tab: BrowserTab) {
   tab.click("Dip in indigo")
   wait(3s)
