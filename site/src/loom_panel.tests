@@ -55,6 +55,7 @@ fn lined_up(percent: Int) -> Text {
 }
 
 const easing_report = "Easing the turns at the edges, to bring the rows into line."
+const out_of_line = "Out of line: ease the turns to bring the picture back."
 
 test "a student's own picture has a gold tag at 177, which eases it back after a drift" {
   set_time_limit(8m)
@@ -91,6 +92,37 @@ test "a thread of one shade has no tags" {
   dip_and_weave(tab)
   expect tags(tab) == ("", "")
   expect tab.is_visible("No repeat stands out in this thread, so the loom has no marks.")
+}
+
+test "without easing, the stars are out of line after a drift, until it's switched back on" {
+  set_time_limit(8m)
+  tab = open_workshop()
+  tab.click("Ease the turns")
+  expect tab.is_visible(lined_up(71))
+  tab.click("Wider")
+  wait(8s)
+  tab.click("Narrower")
+  expect tab.is_visible(out_of_line)
+  wait(3s)
+  expect tab.is_visible(out_of_line)
+  tab.click("Ease the turns")
+  expect tab.is_visible(easing_report)
+  wait(5600ms)
+  expect tab.is_visible(lined_up(71))
+}
+
+// Of two stops that are a row apart, one has the shuttle on the right, with a wide row to come.
+test "the loom isn't lined up while the shuttle has yet to come back from a wider row" {
+  set_time_limit(8m)
+  tab = open_workshop()
+  tab.click("Wider")
+  wait(2s)
+  for _ in 0..2 {
+    wait(200ms)
+    tab.click("Narrower")
+    expect tab.is_visible(easing_report)
+    tab.click("Wider")
+  }
 }
 
 test "a new width narrows the later rows, and leaves the earlier ones as they were" {
