@@ -5,7 +5,7 @@ import ./craft/repeats { Mark }
 import ./magnifier
 import ./scene/loom_scene
 import ./studio
-import ./workshop/weaver { Pace }
+import ./workshop/weaver { Pace, Weaver }
 
 live width = studio.at_loom.loom.width
 live marks = studio.at_loom.marks
@@ -20,7 +20,7 @@ pub view LoomPanel() {
       <Gauge/>
     </div>
     <Controls/>
-    <p class="report">{report(@width, @marks, studio.at_loom.is_easing())}</p>
+    <p class="report">{report(studio.at_loom)}</p>
   </section>
 }
 
@@ -117,8 +117,9 @@ fn tip(mark: Mark) -> Text {
   "The frame's own width, where your picture comes back. {describe(mark)}"
 }
 
-fn report(chosen: Int, found: [Mark], is_easing: Bool) -> Text {
-  nearest = found.min_by(mark => (mark.width - chosen).abs())
+fn report(at_loom: Weaver) -> Text {
+  chosen: Int = at_loom.loom.width
+  nearest = at_loom.marks.min_by(mark => (mark.width - chosen).abs())
     else return "No repeat stands out in this thread, so the loom has no marks."
   if nearest.width != chosen {
     gap = (chosen - nearest.width).abs().with_noun("end", "ends")
@@ -126,7 +127,7 @@ fn report(chosen: Int, found: [Mark], is_easing: Bool) -> Text {
     return "Drifting: {gap} {side} than the mark at {nearest.width}."
   }
 
-  if is_easing {
+  if at_loom.is_easing() {
     return "Easing the turns at the edges, to bring the rows into line."
   }
 
