@@ -1,5 +1,6 @@
 // The controls on the loom and under it.
 import icons { Icon }
+import ./craft/easing
 import ./craft/loom
 import ./craft/repeats { Mark }
 import ./magnifier
@@ -127,7 +128,12 @@ fn report(at_loom: Weaver) -> Text {
     return "Drifting: {gap} {side} than the mark at {nearest.width}."
   }
 
-  if at_loom.is_easing() {
+  is_astray = nearest.is_from_frame() and not easing.is_on_picture(at_loom.loom)
+  if is_astray and not at_loom.eases {
+    return "Out of line: ease the turns to bring the picture back."
+  }
+
+  if is_astray or at_loom.is_easing() {
     return "Easing the turns at the edges, to bring the rows into line."
   }
 

@@ -2,7 +2,7 @@
 // at the wrong part of the thread. A weaver can't skip any, so she pulls the turns tight or lets
 // them out into loops until the rows are in line again.
 import ./loom { Loom, Turn }
-import ./thread { pass_length, turn_length }
+import ./thread { frame_width, pass_length, turn_length }
 
 const most_tightening = turn_length - loom.tightest_turn
 const most_loosening = loom.loosest_turn - turn_length
@@ -17,6 +17,21 @@ pub fn lead(weaving: Loom) -> Int {
   outward = if weaving.next_heading() == :leftward { weaving.next_width() + turn_length } else { 0 }
   (weaving.used - outward).floor_mod(cycle(weaving))
 }
+
+// Whether the rows to come are those that the frame held. They aren't while the shuttle has yet to
+// come back from a row of another width.
+pub fn is_on_picture(weaving: Loom) -> Bool {
+  // The next row starts where one of the frame's passes did, and goes the same way.
+  spec pass = weaving.used.floor_div(pass_length)
+  spec is_same_way = (weaving.next_heading() == :rightward) == (pass.floor_mod(2) == 0)
+  spec is_frame_wide = weaving.width == frame_width and weaving.next_width() == frame_width
+  claim result == (is_frame_wide and weaving.used == pass * pass_length and is_same_way)
+
+  proof gcd_with_itself(2 * pass_length)
+  weaving.width == frame_width and weaving.next_width() == frame_width and lead(weaving) == 0
+}
+
+proof fn gcd_with_itself(n: Size) { claim n.gcd(n) == n }
 
 // Falls back or catches up, whichever takes fewer rows.
 pub fn next_turn(weaving: Loom) -> Turn {
