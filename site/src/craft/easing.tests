@@ -8,9 +8,10 @@ fn drifted(rows: Int) -> Loom {
 }
 
 test "after any drift, easing brings back the very rows that the frame held" {
+  set_time_limit(2m)
   var steady = Loom(speckled(3))
   for _ in 0..thread.passes { steady.weave_row(turn_length) }
-  for rows in 0..360 by 7 {
+  for rows in 0..360 {
     var weaving = drifted(rows)
     weaving.set_width(thread.frame_width)
     for _ in 0..28 { weaving.weave_row(next_turn(weaving)) }
