@@ -14,7 +14,11 @@ pub type Column = Int where 0 <= it < columns
 pub type Bundle = Int where 0 <= it < bundles
 pub type Spot = Int where 0 <= it < spot_count
 
-pub fn spot_at(column: Column, bundle: Bundle) -> Spot { bundle * columns + column }
+pub fn spot_at(column: Column, bundle: Bundle) -> Spot {
+  claim result % columns == column and result / columns == bundle
+
+  bundle * columns + column
+}
 
 // Other modules can't write the shades, so a dip is the only way to change one.
 pub type Skein { pub readonly shades: List<Shade>, pub readonly ties: List<Bool> }

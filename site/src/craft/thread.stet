@@ -22,9 +22,50 @@ const slips: [Slip; 17] = [0, 1, -1, 0, 1, 0, -2, 0, 1, -1, 0, 2, 0, -1, 1, 0, -
 
 // The spot on the frame where this part of the thread lay.
 pub fn spot_under(position: Position) -> Spot {
+  // The passes fill the bundles from the bottom, three to each, and the first goes to the right.
+  spec number = position / pass_length
+  spec crossed = columns_from_post(position % pass_length + slip_of(number))
+  claim result / skein.columns == number / 3
+  claim result % skein.columns == if number % 2 == 0 { crossed } else { 60 - crossed }
+
   pass = position / pass_length
   there_and_back = (position + turn_length + slips[pass % slips.size]) % (2 * pass_length)
   skein.spot_at(fold(there_and_back / ends_per_column), pass / passes_per_bundle)
+}
+
+// How many ends ahead of its bundle a pass lies.
+pub spec fn slip_of(pass: Size) -> Int {
+  claim -2 <= result <= 2
+
+  slips[pass % slips.size]
+}
+
+// How many columns from its own post a pass is, this many ends after leaving it. The other post is
+// 60 away, and a pass that has slipped ahead has begun to come back from it.
+spec fn columns_from_post(ends: Int) -> Int {
+  if ends < 0 { 0 } else if ends < 180 { 1 + ends / 3 } else { 59 }
+}
+
+// A tie that's clear of the posts binds three ends in a row on each pass of its own bundle, and no
+// other thread at all.
+pub proof fn tie_binds_its_own_stretch(column: Column, bundle: skein.Bundle, at: Position) {
+  require 2 <= column <= 58
+
+  spec pass = at / pass_length
+  spec from_post = if pass % 2 == 0 { 3 * column - 3 } else { 177 - 3 * column }
+  spec first = pass * pass_length + from_post - slip_of(pass)
+  claim (spot_under(at) == skein.spot_at(column, bundle))
+    == (3 * bundle <= pass < 3 * bundle + 3 and first <= at < first + 3)
+}
+
+// The thread is unbroken on the frame, so it never skips a column or a bundle.
+pub proof fn thread_never_jumps(at: Position) {
+  require at + 1 < length
+
+  spec here = spot_under(at)
+  spec next = spot_under(at + 1)
+  claim (next % skein.columns - here % skein.columns).abs() <= 1
+  claim 0 <= next / skein.columns - here / skein.columns <= 1
 }
 
 // The column that's reached after this many steps across the frame and back.
