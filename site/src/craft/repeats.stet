@@ -6,7 +6,6 @@ import ./thread { Thread, frame_width, length, turn_length }
 // The shuttle is back where it started after two rows, so colors can only stack up after an even
 // number. Two make a solid picture, and four or six interleave it into checks and plaids.
 type Rows = Int where 2 <= it <= 6
-const row_counts: [Rows; 3] = [2, 4, 6]
 
 // These keep the marks readable on the loom.
 const most_marks = 9
@@ -22,7 +21,12 @@ pub fn Mark.percent(self) -> Int { @matches * 100 / length }
 pub fn Mark.is_from_frame(self) -> Bool { @width == frame_width }
 
 spec fn matches_after(weft: Thread, distance: Int) -> Int {
-  range_list(0, length).count(at => weft.shades[at] == weft.shades[(at + distance) % length])
+  opaque
+
+  claim 0 <= result <= length
+
+  range_list(0, length)
+    .count(at => weft.shades[at] == weft.shades[(at + distance).floor_mod(length)])
 }
 
 spec fn has_true_figures(mark: Mark, weft: Thread) -> Bool {
@@ -38,10 +42,65 @@ spec fn is_measured(mark: Mark, weft: Thread) -> Bool {
     and mark.matches > matches_after(weft, mark.repeat + mark.rows)
 }
 
+spec fn matches_at(weft: Thread, width: Int, rows: Int) -> Int {
+  matches_after(weft, rows * (width + turn_length))
+}
+
+// How well the thread matches by chance: the average over the loom's widths, and one more each way.
+spec fn chance(weft: Thread, rows: Int) -> Int {
+  opaque
+  range_list(86, 239).sum(width => matches_at(weft, width, rows)) / 153
+}
+
+// The colors line up better here than on either side, and over a quarter of the way from chance to
+// perfectly.
+spec fn stands_out(weft: Thread, width: Int, rows: Int) -> Bool {
+  opaque
+  here = matches_at(weft, width, rows)
+  here > matches_at(weft, width - 1, rows)
+    and here > matches_at(weft, width + 1, rows)
+    and 4 * (here - chance(weft, rows)) > length - chance(weft, rows)
+}
+
+// The frame's mark comes first, then those of fewer rows, and then those that match better.
+spec fn is_as_good(mark: Mark, rows: Int, matches: Int) -> Bool {
+  mark.width == frame_width or mark.rows < rows or (mark.rows == rows and mark.matches >= matches)
+}
+
+// A width has a mark, unless there's one as good within 7 ends of it, or nine as good in all.
+spec fn has_its_due(marks: [Mark], width: Int, rows: Int, matches: Int) -> Bool {
+  marks.any(mark => (mark.width - width).abs() <= 7 and is_as_good(mark, rows, matches))
+    or (marks.size == 9 and marks.all(mark => is_as_good(mark, rows, matches)))
+}
+
+// Each mark is at least 8 ends wider than those before it.
+spec fn keep_apart(marks: [Mark]) -> Bool {
+  every later in 0..marks.size {
+    every earlier in 0..later { marks[earlier].width + 8 <= marks[later].width }
+  }
+}
+
 // The frame's width and the best others for a thread, from the narrowest.
 pub fn find_marks(weft: Thread) -> List<Mark> {
   claim every mark in result { has_true_figures(mark, weft) }
   claim every mark in result { mark.width == frame_width or is_measured(mark, weft) }
+
+  // Only a width that stands out is suggested, and none is passed over for a worse one.
+  claim every mark in result {
+    mark.width == frame_width
+      or (mark.rows is 2 | 4 | 6 and stands_out(weft, mark.width, mark.rows))
+  }
+
+  claim every rows in 2..=6 by 2 {
+    every width in 87..=237 {
+      if stands_out(weft, width, rows) {
+        has_its_due(result, width, rows, matches_at(weft, width, rows))
+      }
+    }
+  }
+
+  // No two tags cover each other.
+  claim keep_apart(result)
 
   // Any picture at all has a gold mark to come back to, and no other that could be taken for it.
   spec has_picture = any shade in weft.shades { shade != weft.shades[0] }
@@ -57,12 +116,54 @@ pub fn find_marks(weft: Thread) -> List<Mark> {
   claim result.size <= 9
 
   if weft.shades.all(shade => shade == weft.shades[0]) { return [] }
-  var marks: List<Mark> = [frame_mark(weft)]
-  for rows in row_counts {
-    for peak in peaks(weft, rows).sorted_by(peak => -peak.matches) {
-      is_crowded = marks.any(mark => (mark.width - peak.width).abs() < least_gap)
-      if marks.size < most_marks and not is_crowded { marks.push(peak) }
+  found = peaks(weft, 2) + peaks(weft, 4) + peaks(weft, 6)
+  choose(frame_mark(weft), found)
+}
+
+// Even in a thread that's mostly one color, the bar never hides an exact repeat.
+pub proof fn exact_repeat_stands_out(weft: Thread, width: Width, rows: Rows) {
+  require matches_at(weft, width, rows) == length
+  require matches_at(weft, width - 1, rows) < length and matches_at(weft, width + 1, rows) < length
+  claim stands_out(weft, width, rows)
+
+  spec scores = range_list(86, 239).map(other => matches_at(weft, other, rows))
+  prove every score in scores { score <= length }
+  prove scores[width - 87] < length
+  spec (before, after) = (scores[..width - 87], scores[width - 86..])
+  prove before.sum() <= before.size * length and after.sum() <= after.size * length
+  prove scores == before + [scores[width - 87]] + after
+  prove scores.sum() < 153 * length
+  prove chance(weft, rows) < length
+}
+
+// The frame's mark, and as many of the best that were found as there's room for.
+fn choose(frame: Mark, found: [Mark]) -> List<Mark> {
+  proved require frame.width == frame_width
+  claim result.has(frame) and result.size <= 9 and keep_apart(result)
+  claim result.count(mark => (mark.width - frame_width).abs() <= 7) == 1
+  claim every mark in result { mark == frame or found.has(mark) }
+  claim every peak in found { has_its_due(result, peak.width, peak.rows, peak.matches) }
+
+  best_first = found.sorted_by(peak => (peak.rows, -peak.matches))
+  var marks: List<Mark> = [frame]
+  for at, peak in best_first {
+    invariant 1 <= marks.size <= 9 and marks[0] == frame
+    invariant every mark in marks { mark == frame or found.has(mark) }
+    invariant marks.count(mark => (mark.width - frame_width).abs() <= 7) == 1
+    invariant every i in 0..marks.size {
+      every j in 0..marks.size { i == j or (marks[i].width - marks[j].width).abs() >= 8 }
     }
+
+    invariant every later in best_first[at..] {
+      marks.all(mark => is_as_good(mark, later.rows, later.matches))
+    }
+
+    invariant every done in best_first[..at] {
+      has_its_due(marks, done.width, done.rows, done.matches)
+    }
+
+    is_crowded = marks.any(mark => (mark.width - peak.width).abs() < least_gap)
+    if marks.size < most_marks and not is_crowded { marks.push(peak) }
   }
 
   marks.sorted_by(mark => mark.width)
@@ -78,6 +179,10 @@ fn frame_mark(weft: Thread) -> Mark {
 // The widths that beat their neighbors, and stand well clear of chance.
 fn peaks(weft: Thread, rows: Rows) -> List<Mark> {
   claim every mark in result { is_measured(mark, weft) }
+  claim every mark in result { mark.rows == rows and stands_out(weft, mark.width, rows) }
+  claim every width in 87..=237 {
+    if stands_out(weft, width, rows) { result.any(mark => mark.width == width) }
+  }
 
   // One more width is measured at each end, so that every real one has two neighbors.
   first = loom.narrowest - 1
@@ -88,10 +193,22 @@ fn peaks(weft: Thread, rows: Rows) -> List<Mark> {
   // A thread that's mostly one color matches itself at any distance, so the bar is set a quarter of
   // the way from the average to a perfect score.
   average = scores.sum() / scores.size
+  prove every k in 0..153 { scores[k] == matches_at(weft, 86 + k, rows) }
+  prove scores == range_list(86, 239).map(width => matches_at(weft, width, rows))
+  prove average == chance(weft, rows)
   bar = average + (length - average) / 4
   var found = List<Mark>()
-  for width in loom.narrowest..=loom.widest {
+  for width in loom.narrowest..loom.widest + 1 {
+    invariant every mark in found {
+      is_measured(mark, weft) and mark.rows == rows and stands_out(weft, mark.width, rows)
+    }
+
+    invariant every done in 87..width {
+      if stands_out(weft, done, rows) { found.any(mark => mark.width == done) }
+    }
+
     k = width - first
+    prove stands_out(weft, width, rows) == (scores[k] > max(bar, max(scores[k - 1], scores[k + 1])))
     if scores[k] > max(bar, max(scores[k - 1], scores[k + 1])) {
       found.push(Mark { width, rows, repeat: rows * (width + turn_length), matches: scores[k] })
     }
