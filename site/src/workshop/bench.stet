@@ -17,43 +17,87 @@ pub type Bench {
   history: undo.History<Skein> = undo.History<Skein>.new(max_steps: 50),
   is_stroke_new: Bool = false,
 }
+  // Short of going back to another skein, nothing changes the shade of a spot that's tied.
+  claim every method except [undo, start_afresh] {
+    every spot in 0..skein.spot_count {
+      if (old @work).ties[spot] { @work.shades[spot] == (old @work).shades[spot] }
+    }
+  }
+
+  // Only a dip dyes anything, and no tie can slip while the skein is in the vat.
+  claim every method except [dip, undo, start_afresh] { @work.shades == (old @work).shades }
+  claim every method except [undo, start_afresh] {
+    if old @is_dipping() { @work == old @work }
+  }
 
 pub fn Bench.new(take work: Skein = Skein()) -> Bench { Bench { work } }
 
-// Nothing can be done to the skein while it's in the vat.
+// While the skein is in the vat, it can only be given up, by Undo or for a new one.
 pub fn Bench.is_dipping(self) -> Bool { @last_dip is some(dip) and dip.seconds < dip_seconds }
 
 pub fn Bench.step(edit self, seconds: F32) {
+  claim @work == old @work
+
   if edit @last_dip is some(dip) { dip.seconds += seconds }
 }
 
 // A stroke is undone as a whole, however many calls to `set_ties` it takes.
-pub fn Bench.begin_stroke(edit self) { @is_stroke_new = true }
+pub fn Bench.begin_stroke(edit self) {
+  claim @work == old @work
+
+  @is_stroke_new = true
+}
 
 pub fn Bench.set_ties(edit self, spots: [Spot], is_tied: Bool) {
+  claim every spot in 0..skein.spot_count {
+    is_touched = spots.has(spot) and not old @is_dipping()
+    @work.ties[spot] == if is_touched { is_tied } else { (old @work).ties[spot] }
+  }
+
   if @is_dipping() { return }
   if replace(edit @is_stroke_new, false) { @history.record(@work) }
   for spot in spots { @work.set_tie(spot, is_tied) }
 }
 
 pub fn Bench.dip(edit self, bath: Dye) {
+  // Every open spot takes one dip of this bath, and the ties stay on.
+  claim if not old @is_dipping() {
+    every spot, before in (old @work).shades {
+      @work.shades[spot] == if (old @work).ties[spot] { before } else { dye.dipped(before, bath) }
+    }
+  }
+
+  claim @work.ties == (old @work).ties
+
   if @is_dipping() { return }
   (@vat, @last_dip) = (bath, Dip { before: @work.shades })
   @history.change(edit @work, it => it.dip(bath))
 }
 
 pub fn Bench.cut_ties(edit self) {
+  claim old @is_dipping() or not @work.ties.has(true)
+
   if not @is_dipping() { @history.change(edit @work, it => it.cut_ties()) }
 }
 
 // Cuts the ties, and gives the thread. The frame keeps a length of it, which can be dyed further.
 pub fn Bench.unwind(edit self) -> Thread? {
+  // Each part of the thread has the shade of the spot that it lay on, whether or not that was tied.
+  claim (result is none) == old @is_dipping()
+  claim if result is some(weft) {
+    every at in 0..thread.length { weft.shades[at] == (old @work).shades[thread.spot_under(at)] }
+  }
+
+  claim result is none or not @work.ties.has(true)
+
   if @is_dipping() { return none }
   @cut_ties()
   Thread.unwind(@work)
 }
 
 pub fn Bench.start_afresh(edit self) {
+  claim @work.shades.all(shade => shade == dye.undyed) and not @work.ties.has(true)
+
   @history.change(edit @work, it => it = Skein())
   @last_dip = none
 }

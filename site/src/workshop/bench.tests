@@ -42,3 +42,38 @@ test "a stroke that begins during a dip is undone apart from that dip" {
   bench.undo()
   expect bench.work == dipped
 }
+
+// With only four spots, the strokes often cross.
+type FewSpots = Int where 0 <= it < 4
+type Move = stroke(FewSpots, Bool) | dip(Dye) | wait | cut_ties | unwind | start_afresh | undo
+type Moves = List<Move> where it.size <= 40
+
+// The bench's claims leave Undo out, so this checks that it can't make a skein of its own.
+test "undo brings back the skein as it was before each change, ties and shades alike" (
+  moves: Moves,
+) {
+  var bench = Bench(), earlier = List<Skein>()
+  for move in moves {
+    (before, was_dipping) = (copy bench.work, bench.is_dipping())
+    match move {
+      :stroke(spot, is_tied) => {
+        bench.begin_stroke()
+        bench.set_ties([spot], is_tied)
+      }
+      :dip(bath) => bench.dip(bath)
+      :wait => bench.step(dip_seconds)
+      :cut_ties => bench.cut_ties()
+      :unwind => _ = bench.unwind()
+      :start_afresh => bench.start_afresh()
+      :undo => bench.undo()
+    }
+
+    if move == :undo {
+      expect bench.work == (earlier.pop() else before)
+    } else if bench.work != before or (move is :stroke(_, _) and not was_dipping) {
+      earlier.push(before)
+    }
+
+    expect bench.can_undo() == not earlier.is_empty()
+  }
+}
