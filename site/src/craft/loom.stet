@@ -13,14 +13,16 @@ pub const loosest_turn = 15
 pub type Turn = Int where tightest_turn <= it <= loosest_turn
 
 // `used` is how much of this thread has been woven. `rows` has the oldest first, and `cut_count`
-// rows came before those.
+// rows came before those. Only the proofs remember those, as `cut_off`.
 pub type Loom {
   pub readonly weft: Thread,
   pub readonly used: Int = 0,
   pub readonly width: Width = thread.frame_width,
   pub readonly rows: List<Row> = [],
   pub readonly cut_count: Int = 0,
+  cut_off: ProofOnly<List<Row>> = proof_only([]),
 }
+  claim @cut_off.size == @cut_count
   claim every i in 1..@rows.size { joins(@rows[i - 1], @rows[i]) }
   claim every row in @rows { narrowest <= row.cells.size <= widest }
 
@@ -28,6 +30,23 @@ pub fn Loom.new(take weft: Thread) -> Loom { Loom { weft } }
 
 // The number of rows that have ever been woven.
 pub fn Loom.row_count(self) -> Int { @cut_count + @rows.size }
+
+// Every row that has ever been woven, whether or not the loom still has it.
+pub spec fn Loom.all_rows(self) -> [Row] { @cut_off + @rows }
+
+// Every row that an earlier loom had woven is still in its place, just as it was.
+pub spec fn Loom.has_rows_of(self, earlier: Loom) -> Bool {
+  count = earlier.all_rows().size
+  count <= @all_rows().size and @all_rows()[..count] == earlier.all_rows()
+}
+
+// All that the cloth has gained since then is the same thread, in order, from where it had got to.
+pub spec fn Loom.goes_on_from(self, earlier: Loom) -> Bool {
+  @weft == earlier.weft
+    and @used >= earlier.used
+    and read_back(@all_rows())
+      == read_back(earlier.all_rows()) + stretch(@weft, earlier.used, @used - earlier.used)
+}
 
 pub fn Loom.next_heading(self) -> Heading {
   if @rows.last()?.heading == :rightward { :leftward } else { :rightward }
@@ -51,6 +70,7 @@ pub fn Loom.weave_row(edit self, turn: Turn) {
   claim @rows.size == (old @rows).size + 1 and @rows[..@rows.size - 1] == old @rows
   claim @rows[@rows.size - 1].cells.size == old @next_width()
   claim @weft == old @weft and @width == old @width and @cut_count == old @cut_count
+  claim @has_rows_of(old self) and @goes_on_from(old self)
 
   (heading, width) = (@next_heading(), @next_width())
   across = @unreel(@used, width)
@@ -64,7 +84,7 @@ fn Loom.unreel(self, from: Int, count: Size) -> List<Shade> {
 }
 
 // This much of a thread that repeats without end.
-spec fn stretch(weft: Thread, from: Int, count: Int) -> [Shade] {
+pub spec fn stretch(weft: Thread, from: Int, count: Int) -> [Shade] {
   range_list(from, from + count).map(distance => weft.shades[distance.floor_mod(thread.length)])
 }
 
@@ -93,6 +113,7 @@ pub fn Loom.twin(self) -> Loom {
     width: @width,
     rows: @rows[first..],
     cut_count: @cut_count + first,
+    cut_off: proof_only(@cut_off + @rows[..first]),
   }
 }
 
@@ -102,8 +123,10 @@ pub fn Loom.keep_newest(edit self, count: Size) {
   spec cut = max((old @rows).size - count, 0)
   claim @rows == (old @rows)[cut..] and @cut_count == old @cut_count + cut
   claim @weft == old @weft and @used == old @used and @width == old @width
+  claim @all_rows() == old @all_rows()
 
   extra = max(@rows.size - count, 0)
+  @cut_off = proof_only(@cut_off + @rows[..extra])
   @rows.remove_range(0, extra)
   @cut_count += extra
 }

@@ -1,7 +1,7 @@
 // Works the loom in time: throws the shuttle at some pace, and decides how much to leave in a turn.
-import ../craft/cloth { Row }
+import ../craft/cloth { Row, read_back }
 import ../craft/easing
-import ../craft/loom { Loom, Turn, Width }
+import ../craft/loom { Loom, Turn, Width, stretch }
 import ../craft/repeats { Mark }
 import ../craft/thread { Thread }
 
@@ -27,20 +27,44 @@ pub type Weaver {
   pub is_paused: Bool = false,
   pub eases: Bool = true,
 }
+  claim @marks == repeats.find_marks(@loom.weft)
+
+  // Whatever is done at the loom, it changes no row that's been woven, and cuts none off too soon.
+  claim every method { @loom.has_rows_of(old @loom) }
+  claim every method {
+    @loom.cut_count == old @loom.cut_count or @loom.rows.size == 1800
+  }
+
+  // Until another thread is knotted on, the cloth gains nothing but this one, in order.
+  claim every method except [knot_on] { @loom.goes_on_from(old @loom) }
 
 pub fn Weaver.new(take started: Loom) -> Weaver {
+  claim result.loom.has_rows_of(started) and result.loom.goes_on_from(started)
+
   var weaver = Weaver { marks: repeats.find_marks(started.weft), loom: started }
   weaver.throw_shuttle()
   weaver
 }
 
 pub fn Weaver.set_width(edit self, width: Width) {
+  claim @loom.width == width and @loom.rows == old @loom.rows and @loom.used == old @loom.used
+
   @loom.set_width(width)
   @since_resized = 0.0
 }
 
 // Starts a new thread at the left edge and at the frame's width, so that its picture comes first.
 pub fn Weaver.knot_on(edit self, take weft: Thread) {
+  // The old thread takes the shuttle back to the left, if it's not there, and is then given up.
+  spec is_away = old @loom.next_heading() == :leftward
+  spec way_back = if is_away { old @loom.next_width() + old @turn_for(@loom) } else { 0 }
+  claim read_back(@loom.all_rows())
+    == read_back(old @loom.all_rows())
+      + stretch(old @loom.weft, old @loom.used, way_back)
+      + stretch(weft, 0, @loom.used)
+  claim @loom.row_count() == old @loom.row_count() + if is_away { 2 } else { 1 }
+  claim @loom.weft == weft and @loom.used == thread.pass_length and easing.is_on_picture(@loom)
+
   if @loom.next_heading() == :leftward { @throw_shuttle() }
   @marks = repeats.find_marks(weft)
   @loom.knot_on(weft)
@@ -57,6 +81,12 @@ pub fn Weaver.forecast(self, count: Size) -> List<Row> {
 }
 
 pub fn Weaver.step(edit self, seconds: F32) {
+  claim @loom.width == old @loom.width
+
+  // The loom weaves just when it's running, and the last row has been laid.
+  spec is_due = old (not @is_paused and @progress + seconds * @pace.rows_a_second >= 1.0)
+  claim (@loom.row_count() > old @loom.row_count()) == is_due
+
   if @is_paused { return }
   @since_resized += seconds
   @since_knotted += seconds
@@ -70,6 +100,11 @@ pub fn Weaver.step(edit self, seconds: F32) {
 pub fn Weaver.is_easing(self) -> Bool { @turn_for(@loom) != thread.turn_length }
 
 fn Weaver.throw_shuttle(edit self) {
+  claim identical(self, Weaver { ..old self, loom: @loom })
+  claim @loom.row_count() == old @loom.row_count() + 1 and @loom.width == old @loom.width
+  claim @loom.used == old @loom.used + old @loom.next_width() + old @turn_for(@loom)
+  claim @loom.next_heading() != old @loom.next_heading() and @loom.next_width() == @loom.width
+
   @loom.weave_row(@turn_for(@loom))
   @loom.keep_newest(rows_kept)
 }
