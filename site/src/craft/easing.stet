@@ -9,6 +9,8 @@ const most_loosening = loom.loosest_turn - turn_length
 
 // Two rows on this loom and two passes on the frame are both whole multiples of this length.
 fn cycle(weaving: Loom) -> Int {
+  claim 0 < result <= 360 and 2 * (weaving.next_width() + turn_length) % result == 0
+
   (2 * (weaving.next_width() + turn_length)).gcd(2 * pass_length)
 }
 
@@ -33,9 +35,43 @@ pub fn is_on_picture(weaving: Loom) -> Bool {
 
 proof fn gcd_with_itself(n: Size) { claim n.gcd(n) == n }
 
+// The fewest rows that can make up a lead, if a turn can be 2 ends tighter or 12 looser.
+spec fn rows_to_make_up(ahead: Int, cycle_length: Int) -> Int {
+  min((ahead + 1) / 2, (cycle_length - ahead + 11) / 12)
+}
+
+// How many more rows easing will take. One of another width comes first, and may leave any lead.
+pub spec fn rows_left(weaving: Loom) -> Int {
+  opaque
+
+  claim if weaving.next_width() == weaving.width { 0 <= result <= 26 } else { result == 27 }
+  claim (result == 0) == (weaving.next_width() == weaving.width and lead(weaving) == 0)
+
+  if weaving.next_width() != weaving.width { return 27 }
+  rows_to_make_up(lead(weaving), cycle(weaving))
+}
+
+// Each row that's woven with an eased turn leaves fewer to go, until there are none.
+pub proof fn eased_row_comes_nearer(before: Loom, after: Loom) {
+  require after.used == before.used + before.next_width() + next_turn(before)
+  require after.next_heading() != before.next_heading()
+  require after.width == before.width and after.next_width() == before.width
+  claim rows_left(after) <= max(rows_left(before) - 1, 0)
+
+  if before.next_width() == before.width {
+    prove cycle(after) == cycle(before)
+    prove lead(after) == (lead(before) + next_turn(before) - turn_length).floor_mod(cycle(before))
+  }
+}
+
 // Falls back or catches up, whichever takes fewer rows.
 pub fn next_turn(weaving: Loom) -> Turn {
   claim (result == turn_length) == (lead(weaving) == 0)
+
+  // The turn brings the rows one row's easing nearer to being in line, and never overshoots.
+  spec new_lead = (lead(weaving) + result - turn_length).floor_mod(cycle(weaving))
+  claim rows_to_make_up(new_lead, cycle(weaving))
+    == max(rows_to_make_up(lead(weaving), cycle(weaving)) - 1, 0)
 
   ahead = lead(weaving)
   behind = cycle(weaving) - ahead

@@ -114,6 +114,8 @@ pub fn find_marks(weft: Thread) -> List<Mark> {
 
   claim if not has_picture { result.is_empty() }
   claim result.size <= 9
+  claim never panics
+  claim terminates
 
   if weft.shades.all(shade => shade == weft.shades[0]) { return [] }
   found = peaks(weft, 2) + peaks(weft, 4) + peaks(weft, 6)
@@ -186,7 +188,7 @@ fn peaks(weft: Thread, rows: Rows) -> List<Mark> {
 
   // One more width is measured at each end, so that every real one has two neighbors.
   first = loom.narrowest - 1
-  scores = List.filled_by(loom.widest + 2 - first, k => {
+  scores: List<Matches> = List.filled_by(loom.widest + 2 - first, k => {
     count_matches(weft, rows * (first + k + turn_length))
   })
 
@@ -217,7 +219,9 @@ fn peaks(weft: Thread, rows: Rows) -> List<Mark> {
   found
 }
 
-fn count_matches(weft: Thread, distance: Int) -> Int {
+type Matches = Int where 0 <= it <= length
+
+fn count_matches(weft: Thread, distance: Int) -> Matches {
   require 0 <= distance < length
   claim result == matches_after(weft, distance)
 

@@ -83,6 +83,14 @@ pub fn Weaver.forecast(self, count: Size) -> List<Row> {
 pub fn Weaver.step(edit self, seconds: F32) {
   claim @loom.width == old @loom.width
 
+  // At a tag, with easing on, each row is one fewer to wait for.
+  claim if old @is_bringing_into_line() {
+    woven = @loom.row_count() - old @loom.row_count()
+    easing.rows_left(@loom) <= max(easing.rows_left(old @loom) - woven, 0)
+  }
+
+  claim @eases == old @eases
+
   // The loom weaves just when it's running, and the last row has been laid.
   spec is_due = old (not @is_paused and @progress + seconds * @pace.rows_a_second >= 1.0)
   claim (@loom.row_count() > old @loom.row_count()) == is_due
@@ -104,13 +112,44 @@ fn Weaver.throw_shuttle(edit self) {
   claim @loom.row_count() == old @loom.row_count() + 1 and @loom.width == old @loom.width
   claim @loom.used == old @loom.used + old @loom.next_width() + old @turn_for(@loom)
   claim @loom.next_heading() != old @loom.next_heading() and @loom.next_width() == @loom.width
+  claim if old @is_bringing_into_line() {
+    easing.rows_left(@loom) <= max(easing.rows_left(old @loom) - 1, 0)
+  }
 
+  spec before = @loom
   @loom.weave_row(@turn_for(@loom))
   @loom.keep_newest(rows_kept)
+  proof if old @is_bringing_into_line() and before.next_width() == before.width {
+    easing.eased_row_comes_nearer(before, @loom)
+  }
 }
 
 // Between the marks there's no picture to bring into line, so the thread is left to drift.
 fn Weaver.turn_for(self, weaving: Loom) -> Turn {
   is_marked = @marks.any(mark => mark.width == weaving.next_width())
   if @eases and is_marked { easing.next_turn(weaving) } else { thread.turn_length }
+}
+
+spec fn Weaver.is_bringing_into_line(self) -> Bool {
+  @eases and @marks.any(mark => mark.width == @loom.width)
+}
+
+// Whatever was dyed, and whatever was woven before, choosing 177 with easing on brings the picture
+// back within 28 rows, and it then stays. Nothing calls this, but it's proved for all
+// frames, whose lengths are in seconds.
+pub fn picture_comes_back(take at_loom: Weaver, frames: [F32]) -> Bool {
+  require any shade in at_loom.loom.weft.shades { shade != at_loom.loom.weft.shades[0] }
+  claim result
+
+  at_loom.eases = true
+  at_loom.set_width(177)
+  start = at_loom.loom.row_count()
+  for seconds in frames {
+    invariant at_loom.loom.width == 177 and at_loom.is_bringing_into_line()
+    invariant easing.rows_left(at_loom.loom) <= max(start + 28 - at_loom.loom.row_count(), 0)
+
+    at_loom.step(seconds)
+  }
+
+  at_loom.loom.row_count() < start + 28 or easing.is_on_picture(at_loom.loom)
 }
