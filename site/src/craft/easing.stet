@@ -2,7 +2,8 @@
 // at the wrong part of the thread. A weaver can't skip any, so she pulls the turns tight or lets
 // them out into loops until the rows are in line again.
 import ./loom { Loom, Turn }
-import ./thread { frame_width, pass_length, turn_length }
+import ./skein { Skein }
+import ./thread { Thread, frame_width, pass_length, turn_length }
 
 const most_tightening = turn_length - loom.tightest_turn
 const most_loosening = loom.loosest_turn - turn_length
@@ -80,4 +81,21 @@ pub fn next_turn(weaving: Loom) -> Turn {
   } else {
     turn_length + min(behind, most_loosening)
   }
+}
+
+// On the picture, a row shows its bundle of the frame the right way round, within two ends of where
+// it was tied. The cloth's first end is three in from the skein's edge, past the post.
+pub fn row_shows_the_frame(dyed: Skein, take weaving: Loom, end: Int) -> ProofOnly<Bool> {
+  require weaving.weft == Thread.unwind(dyed) and is_on_picture(weaving) and 0 <= end < 177
+  claim result
+
+  pass = weaving.used.floor_div(180).floor_mod(96)
+  spec start = weaving.used
+  spec slip = if pass % 2 == 0 { thread.slip_of(pass) } else { -thread.slip_of(pass) }
+  spec spot = skein.spot_at((3 + end + slip) / 3, pass / 3)
+  spec along = if pass % 2 == 0 { end } else { 176 - end }
+  prove (start + along).floor_mod(thread.length) == pass * 180 + along
+  prove thread.spot_under(pass * 180 + along) == spot
+  weaving.weave_row(next_turn(weaving))
+  proof_only(weaving.rows[weaving.rows.size - 1].cells[end] == dyed.shades[spot])
 }
