@@ -81,5 +81,6 @@ pub fn ClothMap.cell(self, row: MappedRow, x: F32) -> s.Rgb {
 }
 
 pub fn ClothMap.turn_cell(self, row: MappedRow, along: F32) -> s.Rgb {
-  @texture.load(turn_start + min(along, row.turn - 1.0).to_int_clamped(0, 14), row.slot).rgb()
+  end = min(along, row.turn - 1.0).to_int_clamped(0, loom.loosest_turn - 1)
+  @texture.load(turn_start + end, row.slot).rgb()
 }
