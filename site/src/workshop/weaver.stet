@@ -99,7 +99,23 @@ pub fn Weaver.step(edit self, seconds: F32) {
   @since_resized += seconds
   @since_knotted += seconds
   @progress += seconds * @pace.rows_a_second
+  spec reached = @progress
   while @progress >= 1.0 {
+    invariant @loom.has_rows_of(old @loom) and @loom.goes_on_from(old @loom)
+    invariant @loom.cut_count == old @loom.cut_count or @loom.rows.size == rows_kept
+    invariant @loom.width == old @loom.width and @eases == old @eases and @marks == old @marks
+    invariant @loom.row_count() >= old @loom.row_count()
+    invariant if @loom.row_count() == old @loom.row_count() {
+      identical(@progress, reached)
+    } else {
+      reached >= 1.0
+    }
+
+    invariant if old @is_bringing_into_line() {
+      woven = @loom.row_count() - old @loom.row_count()
+      easing.rows_left(@loom) <= max(easing.rows_left(old @loom) - woven, 0)
+    }
+
     @progress -= 1.0
     @throw_shuttle()
   }
@@ -112,6 +128,7 @@ fn Weaver.throw_shuttle(edit self) {
   claim @loom.row_count() == old @loom.row_count() + 1 and @loom.width == old @loom.width
   claim @loom.used == old @loom.used + old @loom.next_width() + old @turn_for(@loom)
   claim @loom.next_heading() != old @loom.next_heading() and @loom.next_width() == @loom.width
+  claim @loom.rows.size == min(old @loom.rows.size + 1, rows_kept)
   claim if old @is_bringing_into_line() {
     easing.rows_left(@loom) <= max(easing.rows_left(old @loom) - 1, 0)
   }
