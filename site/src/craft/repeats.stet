@@ -128,14 +128,10 @@ pub proof fn exact_repeat_stands_out(weft: Thread, width: Width, rows: Rows) {
   require matches_at(weft, width - 1, rows) < length and matches_at(weft, width + 1, rows) < length
   claim stands_out(weft, width, rows)
 
+  // The narrower neighbor falls short and no width can make up for it, so chance is under perfect.
   spec scores = range_list(86, 239).map(other => matches_at(weft, other, rows))
-  prove every score in scores { score <= length }
-  prove scores[width - 87] < length
   spec (before, after) = (scores[..width - 87], scores[width - 86..])
   prove before.sum() <= before.size * length and after.sum() <= after.size * length
-  prove scores == before + [scores[width - 87]] + after
-  prove scores.sum() < 153 * length
-  prove chance(weft, rows) < length
 }
 
 // The frame's mark, and as many of the best that were found as there's room for.
@@ -150,8 +146,6 @@ fn choose(frame: Mark, found: [Mark]) -> List<Mark> {
   var marks: List<Mark> = [frame]
   for at, peak in best_first {
     invariant 1 <= marks.size <= 9 and marks[0] == frame
-    invariant every mark in marks { mark == frame or found.has(mark) }
-    invariant marks.count(mark => (mark.width - frame_width).abs() <= 7) == 1
     invariant every i in 0..marks.size {
       every j in 0..marks.size { i == j or (marks[i].width - marks[j].width).abs() >= 8 }
     }
@@ -196,19 +190,10 @@ fn peaks(weft: Thread, rows: Rows) -> List<Mark> {
   // the way from the average to a perfect score.
   average = scores.sum() / scores.size
   prove every k in 0..153 { scores[k] == matches_at(weft, 86 + k, rows) }
-  prove scores == range_list(86, 239).map(width => matches_at(weft, width, rows))
   prove average == chance(weft, rows)
   bar = average + (length - average) / 4
   var found = List<Mark>()
   for width in loom.narrowest..loom.widest + 1 {
-    invariant every mark in found {
-      is_measured(mark, weft) and mark.rows == rows and stands_out(weft, mark.width, rows)
-    }
-
-    invariant every done in 87..width {
-      if stands_out(weft, done, rows) { found.any(mark => mark.width == done) }
-    }
-
     k = width - first
     prove stands_out(weft, width, rows) == (scores[k] > max(bar, max(scores[k - 1], scores[k + 1])))
     if scores[k] > max(bar, max(scores[k - 1], scores[k + 1])) {

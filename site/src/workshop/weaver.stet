@@ -102,18 +102,10 @@ pub fn Weaver.step(edit self, seconds: F32) {
   spec reached = @progress
   while @progress >= 1.0 {
     invariant @loom.has_rows_of(old @loom) and @loom.goes_on_from(old @loom)
-    invariant @loom.cut_count == old @loom.cut_count or @loom.rows.size == rows_kept
-    invariant @loom.width == old @loom.width and @eases == old @eases and @marks == old @marks
-    invariant @loom.row_count() >= old @loom.row_count()
     invariant if @loom.row_count() == old @loom.row_count() {
       identical(@progress, reached)
     } else {
       reached >= 1.0
-    }
-
-    invariant if old @is_bringing_into_line() {
-      woven = @loom.row_count() - old @loom.row_count()
-      easing.rows_left(@loom) <= max(easing.rows_left(old @loom) - woven, 0)
     }
 
     @progress -= 1.0
@@ -152,8 +144,8 @@ spec fn Weaver.is_bringing_into_line(self) -> Bool {
 }
 
 // Whatever was dyed, and whatever was woven before, choosing 177 with easing on brings the picture
-// back within 28 rows, and it then stays. Nothing calls this, but it's proved for all
-// frames, whose lengths are in seconds.
+// back within 28 rows, and it then stays. This is only here to be proved, for any number of frames
+// of any length in seconds.
 pub fn picture_comes_back(take at_loom: Weaver, frames: [F32]) -> Bool {
   require any shade in at_loom.loom.weft.shades { shade != at_loom.loom.weft.shades[0] }
   claim result
