@@ -86,3 +86,19 @@ test "the spots that a touch would tie light up under the pointer, and in its mi
     expect (seen.g > seen.r + 20) == (across != 0.5)
   }
 }
+
+test "a stroke that goes on after Undo's key is undone apart from the dip before it" {
+  set_time_limit(8m)
+  tab = open_workshop()
+  tab.click("Dip in madder")
+  wait(3s)
+  tab.point_at(css("#skein"), 40.0, 40.0)
+  tab.pointer_down()
+  tab.press("ctrl+z")
+  tab.point_at(css("#skein"), 90.0, 40.0)
+  tab.pointer_up()
+  expect tab.is_enabled("Cut the ties")
+
+  tab.click("Undo")
+  expect tab.is_disabled("Cut the ties") and tab.has_text(css(".caption"), "dip again")
+}
