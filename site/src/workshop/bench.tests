@@ -45,21 +45,33 @@ test "a stroke that begins during a dip is undone apart from that dip" {
 
 // With only four spots, the strokes often cross.
 type FewSpots = Int where 0 <= it < 4
-type Move = stroke(FewSpots, Bool) | dip(Dye) | wait | cut_ties | unwind | start_afresh | undo
 type Moves = List<Move> where it.size <= 40
+
+// `drag` goes on with the last stroke, since a key can be pressed while the pointer is down.
+type Move =
+  | stroke(FewSpots, Bool)
+  | drag(FewSpots, Bool)
+  | dip(Dye)
+  | wait
+  | cut_ties
+  | unwind
+  | start_afresh
+  | undo
 
 // The bench's claims leave Undo out, so this checks that it can't make a skein of its own.
 test "undo brings back the skein as it was before each change, ties and shades alike" (
   moves: Moves,
 ) {
-  var bench = Bench(), earlier = List<Skein>()
+  var bench = Bench(), earlier = List<Skein>(), is_mid_stroke = false
   for move in moves {
-    (before, was_dipping) = (copy bench.work, bench.is_dipping())
+    before = copy bench.work
     match move {
       :stroke(spot, is_tied) => {
         bench.begin_stroke()
         bench.set_ties([spot], is_tied)
+        is_mid_stroke = false
       }
+      :drag(spot, is_tied) => bench.set_ties([spot], is_tied)
       :dip(bath) => bench.dip(bath)
       :wait => bench.step(dip_seconds)
       :cut_ties => bench.cut_ties()
@@ -70,8 +82,11 @@ test "undo brings back the skein as it was before each change, ties and shades a
 
     if move == :undo {
       expect bench.work == (earlier.pop() else before)
-    } else if bench.work != before or (move is :stroke(_, _) and not was_dipping) {
-      earlier.push(before)
+      is_mid_stroke = false
+    } else if bench.work != before {
+      is_tying = move is :stroke(_, _) | :drag(_, _)
+      if not (is_tying and is_mid_stroke) { earlier.push(before) }
+      is_mid_stroke = is_tying
     }
 
     expect bench.can_undo() == not earlier.is_empty()
