@@ -10,12 +10,16 @@ pub const dip_seconds: F32 = 2.2
 // `seconds` goes on counting after the frame is back up, while the thread drips and dries.
 pub data Dip { before: List<Shade>, seconds: F32 = 0.0 }
 
+// Undo takes back a whole stroke at once, and any other change alone.
+type Step = alone | stroke
+
+// `open_step` is what the last change was part of, unless that has since been ended.
 pub type Bench {
   pub readonly work: Skein,
   pub readonly vat: Dye = :indigo,
   pub readonly last_dip: Dip? = none,
   history: undo.History<Skein> = undo.History<Skein>.new(max_steps: 50),
-  is_stroke_new: Bool = false,
+  open_step: Step = :alone,
 }
   // Short of going back to another skein, nothing changes the shade of a spot that's tied.
   claim every method except [undo, start_afresh] {
@@ -45,7 +49,7 @@ pub fn Bench.step(edit self, seconds: F32) {
 pub fn Bench.begin_stroke(edit self) {
   claim @work == old @work
 
-  @is_stroke_new = true
+  @open_step = :alone
 }
 
 pub fn Bench.set_ties(edit self, spots: [Spot], is_tied: Bool) {
@@ -55,8 +59,9 @@ pub fn Bench.set_ties(edit self, spots: [Spot], is_tied: Bool) {
   }
 
   if @is_dipping() { return }
-  if replace(edit @is_stroke_new, false) { @history.record(@work) }
+  before = copy @work
   for spot in spots { @work.set_tie(spot, is_tied) }
+  @remember(before, :stroke)
 }
 
 pub fn Bench.dip(edit self, bath: Dye) {
@@ -70,14 +75,19 @@ pub fn Bench.dip(edit self, bath: Dye) {
   claim @work.ties == (old @work).ties
 
   if @is_dipping() { return }
-  (@vat, @last_dip) = (bath, Dip { before: @work.shades })
-  @history.change(edit @work, it => it.dip(bath))
+  before = copy @work
+  (@vat, @last_dip) = (bath, Dip { before: before.shades })
+  @work.dip(bath)
+  @remember(before, :alone)
 }
 
 pub fn Bench.cut_ties(edit self) {
   claim old @is_dipping() or not @work.ties.has(true)
 
-  if not @is_dipping() { @history.change(edit @work, it => it.cut_ties()) }
+  if @is_dipping() { return }
+  before = copy @work
+  @work.cut_ties()
+  @remember(before, :alone)
 }
 
 // Cuts the ties, and gives the thread. The frame keeps a length of it, which can be dyed further.
@@ -98,13 +108,21 @@ pub fn Bench.unwind(edit self) -> Thread? {
 pub fn Bench.start_afresh(edit self) {
   claim @work.shades.all(shade => shade == dye.undyed) and not @work.ties.has(true)
 
-  @history.change(edit @work, it => it = Skein())
+  before = replace(edit @work, Skein())
   @last_dip = none
+  @remember(before, :alone)
+}
+
+// Every change ends here, so that Undo can take it back.
+fn Bench.remember(edit self, take before: Skein, part_of: Step) {
+  if before == @work { return }
+  if part_of == :alone or part_of != @open_step { @history.record(before) }
+  @open_step = part_of
 }
 
 pub fn Bench.can_undo(self) -> Bool { @history.can_undo() }
 
 pub fn Bench.undo(edit self) {
   @history.undo(edit @work)
-  @last_dip = none
+  (@last_dip, @open_step) = (none, :alone)
 }

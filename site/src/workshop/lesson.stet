@@ -62,7 +62,9 @@ fn Lesson.begin_next_bath(edit self) {
 // Her hands work up the frame, tying and untying as they go.
 fn Lesson.sweep(self, edit at_bench: Bench, is_tied: fn(skein.Spot) -> Bool) {
   reached = (@seconds / @tying_seconds * F32(skein.spot_count)).to_int_clamped(0, skein.spot_count)
-  for spot in 0..reached { at_bench.set_ties([spot], is_tied(spot)) }
+  spots: List<skein.Spot> = List.filled_by(reached, spot => spot)
+  at_bench.set_ties(spots.filter(spot => is_tied(spot)), true)
+  at_bench.set_ties(spots.filter(spot => not is_tied(spot)), false)
 }
 
 // She pauses at the top, so that the finished ties can be seen.
