@@ -44,3 +44,28 @@ test "with reduced motion, the workshop waits to be started" {
   tab.visit("/")
   expect tab.is_visible("Weave") and not tab.is_checked("Let her carry on")
 }
+
+test "Undo brings back a student's own skein after the teacher has carried on for a while" {
+  set_time_limit(8m)
+  tab = open_workshop()
+  stroke(tab, 3, 9, 4)
+  tab.click("Let her carry on")
+  wait(15s)
+  tab.click("Undo")
+  expect tab.is_visible("Now choose a jar. What's tied will stay white.")
+  tab.click("Undo")
+  expect tab.is_visible("Drag across the skein to tie off what should stay white.")
+}
+
+test "each pattern that's asked for is undone by itself" {
+  set_time_limit(8m)
+  tab = open_workshop()
+  for pattern in ["Fish", "Wells"] {
+    tab.click(pattern)
+    wait(22s)
+  }
+
+  tab.click("Undo")
+  tab.click("Weave it")
+  expect tab.texts(css(".tag")) == ["87", "117", "177"]
+}

@@ -60,3 +60,13 @@ test "a pattern that's asked for starts a paused loom, and stays on it" {
   expect class.at_loom.loom.weft == thread.Thread.unwind(Pattern.fish.picture(0).dyed())
   expect not class.at_loom.is_paused and class.at_loom.loom.width == 177
 }
+
+test "a student's skein can be had back after twenty minutes' demonstration" {
+  set_time_limit(4m)
+  var class = Class()
+  class.at_bench.set_ties([7], true)
+  own = copy class.at_bench.work
+  class.wait(1200)
+  while class.at_bench.can_undo() and class.at_bench.work != own { class.at_bench.undo() }
+  expect class.at_bench.work == own
+}
