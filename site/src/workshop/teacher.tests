@@ -1,3 +1,5 @@
+import ../craft/loom { Loom }
+import ../craft/samples { speckled }
 import ./opening
 
 type Class { teacher: Teacher, at_bench: Bench, at_loom: Weaver }
@@ -68,5 +70,34 @@ test "a student's skein can be had back after twenty minutes' demonstration" {
   own = copy class.at_bench.work
   class.wait(1200)
   while class.at_bench.can_undo() and class.at_bench.work != own { class.at_bench.undo() }
+  expect class.at_bench.work == own
+}
+
+// She's asked for a pattern, or else to carry on, and is then left to it for a while.
+data Request { pattern: Pattern?, seconds: Int } where 0 <= seconds <= 80
+type Requests = List<Request> where it.size <= 3
+
+test "whatever she's asked to do, one Undo for each request brings back the student's skein" (
+  requests: Requests,
+) {
+  set_time_limit(8m)
+  var at_bench = Bench()
+  at_bench.set_ties([7], true)
+  own = copy at_bench.work
+  var class = Class { teacher: Teacher(1), at_bench, at_loom: Weaver(Loom(speckled(1))) }
+  class.at_loom.pace = :fast
+  for request in requests {
+    match request.pattern {
+      some(pattern) => class.teacher.make(pattern)
+      none => class.teacher.demonstrate(class.at_loom)
+    }
+
+    class.wait(request.seconds)
+  }
+
+  for _ in requests {
+    if class.at_bench.work != own { class.at_bench.undo() }
+  }
+
   expect class.at_bench.work == own
 }
