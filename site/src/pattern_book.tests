@@ -69,3 +69,15 @@ test "each pattern that's asked for is undone by itself" {
   tab.click("Weave it")
   expect tab.texts(css(".tag")) == ["87", "117", "177"]
 }
+
+test "the teacher stands back from a stroke that was under way when she was asked" {
+  set_time_limit(8m)
+  tab = open_workshop()
+  tab.point_at(css("#skein"), 40.0, 40.0)
+  tab.pointer_down()
+  tab.press_in("Fish", "enter")
+  wait(300ms)
+  expect tab.has_text(css(".caption"), "Fish: ")
+  tab.point_at(css("#skein"), 90.0, 40.0)
+  expect tab.is_visible("Now choose a jar. What's tied will stay white.")
+}

@@ -26,11 +26,15 @@ task open_up {
   }
 }
 
-pub fn ask_for(pattern: Pattern) { @teacher.make(pattern) }
+pub fn ask_for(pattern: Pattern) {
+  @at_bench.begin_step()
+  @teacher.make(pattern)
+}
 
 pub fn set_demonstrating(is_wanted: Bool) {
   if not is_wanted { return @teacher.stand_back() }
   @at_loom.is_paused = false
+  @at_bench.begin_step()
   @teacher.demonstrate(@at_loom)
 }
 
@@ -39,10 +43,13 @@ pub fn set_demonstrating(is_wanted: Bool) {
 
 pub fn begin_stroke() {
   @teacher.stand_back()
-  @at_bench.begin_stroke()
+  @at_bench.begin_step()
 }
 
-pub fn set_ties(spots: [Spot], is_tied: Bool) { @at_bench.set_ties(spots, is_tied) }
+pub fn set_ties(spots: [Spot], is_tied: Bool) {
+  @teacher.stand_back()
+  @at_bench.set_ties(spots, is_tied)
+}
 
 pub fn dip(bath: Dye) {
   @teacher.stand_back()

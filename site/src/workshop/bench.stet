@@ -10,8 +10,9 @@ pub const dip_seconds: F32 = 2.2
 // `seconds` goes on counting after the frame is back up, while the thread drips and dries.
 pub data Dip { before: List<Shade>, seconds: F32 = 0.0 }
 
-// Undo takes back a whole stroke at once, and any other change alone.
-type Step = alone | stroke
+// Undo takes back a whole stroke at once, and likewise all that the teacher does for one request.
+// She can go on all day, and would otherwise push the student's own skein out of Undo's reach.
+pub type Step = alone | stroke | teaching
 
 // `open_step` is what the last change was part of, unless that has since been ended.
 pub type Bench {
@@ -45,14 +46,14 @@ pub fn Bench.step(edit self, seconds: F32) {
   if edit @last_dip is some(dip) { dip.seconds += seconds }
 }
 
-// A stroke is undone as a whole, however many calls to `set_ties` it takes.
-pub fn Bench.begin_stroke(edit self) {
+// What comes next is undone apart from what went before, even if it's of the same kind.
+pub fn Bench.begin_step(edit self) {
   claim @work == old @work
 
   @open_step = :alone
 }
 
-pub fn Bench.set_ties(edit self, spots: [Spot], is_tied: Bool) {
+pub fn Bench.set_ties(edit self, spots: [Spot], is_tied: Bool, part_of: Step = :stroke) {
   claim every spot in 0..skein.spot_count {
     is_touched = spots.has(spot) and not old @is_dipping()
     @work.ties[spot] == if is_touched { is_tied } else { (old @work).ties[spot] }
@@ -61,10 +62,10 @@ pub fn Bench.set_ties(edit self, spots: [Spot], is_tied: Bool) {
   if @is_dipping() { return }
   before = copy @work
   for spot in spots { @work.set_tie(spot, is_tied) }
-  @remember(before, :stroke)
+  @remember(before, part_of)
 }
 
-pub fn Bench.dip(edit self, bath: Dye) {
+pub fn Bench.dip(edit self, bath: Dye, part_of: Step = :alone) {
   // Every open spot takes one dip of this bath, and the ties stay on.
   claim if not old @is_dipping() {
     every spot, before in (old @work).shades {
@@ -78,7 +79,7 @@ pub fn Bench.dip(edit self, bath: Dye) {
   before = copy @work
   (@vat, @last_dip) = (bath, Dip { before: before.shades })
   @work.dip(bath)
-  @remember(before, :alone)
+  @remember(before, part_of)
 }
 
 pub fn Bench.cut_ties(edit self) {
@@ -105,12 +106,12 @@ pub fn Bench.unwind(edit self) -> Thread? {
   Thread.unwind(@work)
 }
 
-pub fn Bench.start_afresh(edit self) {
+pub fn Bench.start_afresh(edit self, part_of: Step = :alone) {
   claim @work.shades.all(shade => shade == dye.undyed) and not @work.ties.has(true)
 
   before = replace(edit @work, Skein())
   @last_dip = none
-  @remember(before, :alone)
+  @remember(before, part_of)
 }
 
 // Every change ends here, so that Undo can take it back.
