@@ -92,6 +92,33 @@ test "177 is gold where 178 matches better, where a plaid does, and where nothin
   expect tags(tab) == ("177", "") and tab.is_visible(lined_up(97))
 }
 
+fn expect_tags_clear(tab: BrowserTab) {
+  for (width, height) in [
+    (320, 568), (390, 800), (600, 800), (900, 700), (1100, 700), (1920, 1080),
+  ] {
+    tab.resize(width, height)
+    boxes = tab.bounding_boxes(css(".tag"))
+    for at, box in boxes { expect not boxes[..at].any(other => other.overlaps(box)) }
+  }
+}
+
+test "no tag covers another, even where two of a kind are 8 ends apart" {
+  set_time_limit(8m)
+  tab = open_workshop()
+  weave_stroke(tab, "Fine", "Large tiles", (33, 12), (2, 18))
+  expect tags(tab) == ("87 177 214 229", "113 128 136 151 187")
+  expect_tags_clear(tab)
+}
+
+test "no tag covers another where they're 30 ends apart, as the lozenges' are" {
+  set_time_limit(8m)
+  tab = open_workshop()
+  tab.click("Lozenges")
+  wait(22s)
+  expect tags(tab) == ("87 117 147 177 207 237", "102 132 162")
+  expect_tags_clear(tab)
+}
+
 test "a thread of one shade has no tags" {
   set_time_limit(8m)
   tab = open_workshop()
