@@ -22,15 +22,17 @@
   background: var(--brass); box-shadow: 2px 3px 5px #0008;
 }
 
-/* Tags of each kind hang at their own height, so that close ones don't overlap. */
+/* tags.stet chooses the height that each hangs at, and counts on a tag being under 30 ends wide. */
 .tag {
   position: absolute; top: calc(22 * var(--end) + var(--drop, 0px)); translate: -50%;
   min-width: 0; min-height: 0; height: auto; padding: 3px 5px; border: 0; border-radius: 9px 9px 3px 3px;
   font: 600 clamp(9px, 1.5cqw, 13px) / 1.2 var(--font-sans); color: #201708; background: #f0c25a;
   box-shadow: 1px 2px 4px #0009;
 }
-.tag.rows-4 { --drop: 1.9em; background: #9cc8ec; }
-.tag.rows-6 { --drop: 3.8em; background: #9cc8ec; }
+.tag.rows-4, .tag.rows-6 { background: #9cc8ec; }
+.tag.drop-1 { --drop: 1.9em; }
+.tag.drop-2 { --drop: 3.8em; }
+.tag.drop-3 { --drop: 5.7em; }
 /* The frame's tag has a square frame of its own, which shows whether or not it's chosen. */
 .tag.framed { z-index: 1; border-radius: 0; box-shadow: 0 0 0 2px #4a2410, 0 0 0 4px #f0c25a, 1px 2px 4px 4px #0009; }
 .tag:hover, .tag[aria-pressed="true"] { background: #fff8e8; }

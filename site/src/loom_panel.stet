@@ -6,10 +6,12 @@ import ./craft/repeats { Mark }
 import ./magnifier
 import ./scene/loom_scene
 import ./studio
+import ./tags
 import ./workshop/weaver { Pace, Weaver }
 
 live width = studio.at_loom.loom.width
 live marks = studio.at_loom.marks
+live drops = tags.drops(@marks)
 
 pub view LoomPanel() {
   <section class="weaving" aria-label="The loom">
@@ -45,9 +47,9 @@ view Gauge() {
       on.input={studio.set_width(value)}
     />
   </div>
-  for mark in @marks key mark.width {
+  for at, mark in @marks key mark.width {
     <button
-      class="tag rows-{mark.rows}"
+      class="tag rows-{mark.rows} drop-{@drops[at]}"
       class.framed={mark.is_from_frame()}
       style.left="{percent_across(mark.width)}%"
       aria-label="Weave {mark.width} ends wide"

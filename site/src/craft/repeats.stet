@@ -74,7 +74,7 @@ spec fn has_its_due(marks: [Mark], width: Int, rows: Int, matches: Int) -> Bool 
 }
 
 // Each mark is at least 8 ends wider than those before it.
-spec fn keep_apart(marks: [Mark]) -> Bool {
+pub spec fn keep_apart(marks: [Mark]) -> Bool {
   every later in 0..marks.size {
     every earlier in 0..later { marks[earlier].width + 8 <= marks[later].width }
   }
@@ -99,7 +99,7 @@ pub fn find_marks(weft: Thread) -> List<Mark> {
     }
   }
 
-  // No two tags cover each other.
+  // No two marks are within 7 ends of each other.
   claim keep_apart(result)
 
   // Any picture at all has a gold mark to come back to, and no other that could be taken for it.
