@@ -1,6 +1,7 @@
 import test_tabs { BrowserTab, TestColor, css, open_tab, wait }
 import ./looking {
-  is_dyed, color_on_loom, draw, on_bench, on_bolt, on_loom, open_workshop, point_on_loom, stroke,
+  is_dyed, color_on_loom, draw, on_bench, on_bolt, on_loom, open_page, open_workshop, point_on_loom,
+  stroke,
 }
 
 with test_tabs
@@ -104,6 +105,18 @@ test "on a phone, the bench is below the loom, and a finger ties the skein" {
   tab.finger_move(css("#skein"), 90.0, 40.0)
   tab.finger_up()
   expect tab.is_visible("Now choose a jar. What's tied will stay white.")
+}
+
+test "on a phone that's held sideways, the loom has room for the stars" {
+  set_time_limit(8m)
+  tab = open_page(844, 340)
+  tab.click("Pause")
+  draw(tab)
+  expect on_loom(tab, 44.0, 120.0) == :green and on_loom(tab, 44.0, 146.0) == :red
+}
+
+test "the page fits the narrowest phone" {
+  expect not open_page(320, 568).overflows_horizontally(css("html"))
 }
 
 fn down_the_cloth(tab: BrowserTab) -> List<TestColor> {
