@@ -116,7 +116,26 @@ test "on a phone that's held sideways, the loom has room for the stars" {
 }
 
 test "the page fits the narrowest phone" {
+  set_time_limit(8m)
   expect not open_page(320, 568).overflows_horizontally(css("html"))
+}
+
+test "in a window of any shape, the page fits across and the loom shows half a picture or more" {
+  set_time_limit(8m)
+  tab = open_tab("/")
+  for width in [320, 360, 390, 568, 599, 600, 667, 844, 899, 900, 1280, 2560] {
+    for height in [240, 340, 480, 600, 800, 1400] {
+      tab.resize(width, height)
+      expect not tab.overflows_horizontally(css("html"))
+
+      // The cloth lies flat from the fell at 80 ends to the roller, which is 17 from the bottom.
+      loom = tab.bounding_box(css("#loom"))
+      end = loom.width / 310.0
+      rows_shown = (loom.height / end - 80.0 - 17.0) * 3.0 / 4.0
+      expect rows_shown >= 48.0
+      expect tab.bounding_box("Weave 222 ends wide").width < 30.0 * end
+    }
+  }
 }
 
 fn down_the_cloth(tab: BrowserTab) -> List<TestColor> {
