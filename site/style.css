@@ -26,7 +26,7 @@ h1 { margin: 0; font: italic 400 clamp(1.6rem, 2.1vw, 2.4rem) / 1.2 var(--font-h
 @media (max-width: 899px) {
   main {
     height: auto; min-height: 100dvh; padding: 12px; gap: 8px 6px;
-    grid-template: auto min(85dvh, 100vw + 130px) auto auto auto / minmax(0, 1fr) 12%;
+    grid-template: auto minmax(min(85dvh, 100vw + 130px), auto) auto auto auto / minmax(0, 1fr) 12%;
   }
   .dyeing { display: contents; }
   .dyeing > * { grid-column: 1 / -1; justify-self: center; width: min(100%, 480px); }

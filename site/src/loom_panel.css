@@ -3,6 +3,11 @@
 /* The loom is 310 ends across, so --end turns the scene's units into lengths. */
 #loom { position: relative; flex: 1; container-type: inline-size; --end: calc(100cqw / 310); }
 
+/* In a short window the loom shrinks, and keeps 180 ends of height, which leaves room for the cloth. */
+@media (max-width: 899px) {
+  #loom { flex: 1 0 auto; align-self: center; width: min(100%, max(130dvh, 300px)); aspect-ratio: 310 / 180; }
+}
+
 /* The input is wider than its scale by one thumb, so that the thumb's middle is over the width. */
 .slider { position: absolute; top: calc(2 * var(--end)); height: calc(18 * var(--end)); }
 .slider input {
