@@ -1,0 +1,70 @@
+// Whatever a pointer can do or find out on the page, the keys can too.
+import test_tabs { BrowserTab, TestColor, css, open_tab, wait }
+import ./looking { color_on_loom, draw, on_spot, open_workshop }
+
+with test_tabs
+
+fn press_all(tab: BrowserTab, keys: Str) {
+  for key in keys.split(' ') { tab.press(key) }
+}
+
+test "the arrows aim from the skein's middle, and a held space bar ties one stroke" {
+  set_time_limit(8m)
+  tab = open_workshop()
+  tab.click("Fine")
+  tab.type("Fold", "No fold")
+  tab.focus("Fold")
+  press_all(tab, "tab left left left up")
+  tab.key_down("space")
+  tab.press("left")
+  tab.key_repeat("space")
+  press_all(tab, "left down")
+  tab.key_up("space")
+  expect tab.is_enabled("Cut the ties")
+  press_all(tab, "down tab")
+  draw(tab)
+
+  for (column, bundle) in [(27, 17), (26, 17), (25, 17), (25, 16)] {
+    expect on_spot(tab, column, bundle).has(:brown)
+  }
+
+  for (column, bundle) in [(30, 16), (27, 16), (25, 15)] {
+    expect on_spot(tab, column, bundle) == [:white, :white, :white]
+  }
+
+  tab.click("Undo")
+  expect tab.is_disabled("Cut the ties")
+}
+
+// A line across the loom, which passes through the glass in both of the places that are tried.
+fn across_the_loom(tab: BrowserTab) -> List<TestColor> {
+  draw(tab)
+  List.filled_by(13, k => color_on_loom(tab, 40.0 + F64(k) * 18.0, 165.0))
+}
+
+test "the keys hold the glass over the loom and the bolt, just as the pointer does" {
+  set_time_limit(8m)
+  tab = open_workshop()
+  tab.click("Pause")
+  bare = across_the_loom(tab)
+  for (control, id) in [("Weave 222 ends wide", "#loom"), ("Ease the turns", "#bolt")] {
+    tab.focus(control)
+    press_all(tab, "tab left left down")
+    by_keys = across_the_loom(tab)
+    expect by_keys != bare
+
+    // The glass starts in the middle, and each press moves it by a fiftieth.
+    tab.press("shift+tab")
+    box = tab.bounding_box(css(id))
+    tab.point_at(css(id), box.width * 0.46, box.height * 0.52)
+    expect across_the_loom(tab) == by_keys
+  }
+}
+
+test "the switch for easing says what it does when Tab comes to it" {
+  tab = open_tab("/")
+  tab.focus("Wider")
+  tab.press("tab")
+  wait(1s)
+  expect tab.is_visible("At a marked width, tighten or loosen the turns until the rows are in line")
+}
