@@ -68,3 +68,30 @@ test "the switch for easing says what it does when Tab comes to it" {
   wait(1s)
   expect tab.is_visible("At a marked width, tighten or loosen the turns until the rows are in line")
 }
+
+// An empty element stands for something that the scene draws, so any new one is counted too.
+test "Tab comes to each thing that the scene draws, and brings up each tip" {
+  set_time_limit(8m)
+  tab = open_tab("/")
+  tab.click("New skein")
+  tab.focus("How it works")
+
+  // A label may repeat its field's tip.
+  tipped = "[data-tip]:not(:has([data-tip]))"
+  var things = 0, tips = 0
+  for _ in 0..100 {
+    tab.press("tab")
+    wait(1s)
+    things += tab.count(css("main div:empty:focus"))
+    if tab.count(css("{tipped}:focus-within")) == 1 {
+      tip = tab.attribute(css("{tipped}:focus-within"), "data-tip") else panic("it has a tip")
+      expect tab.is_visible(tip)
+      tips += 1
+    }
+
+    if tab.is_focused("How it works") { break }
+  }
+
+  expect things == tab.count(css("main div:empty"))
+  expect tips == tab.count(css(tipped))
+}
