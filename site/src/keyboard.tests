@@ -1,5 +1,5 @@
 // Whatever a pointer can do or find out on the page, the keys can too.
-import test_tabs { BrowserTab, TestColor, css, open_tab, wait }
+import test_tabs { BrowserTab, TestColor, css, open_tab, role, wait }
 import ./looking { color_on_loom, draw, on_spot, open_workshop }
 
 with test_tabs
@@ -89,7 +89,7 @@ test "Tab comes to each thing that the scene draws, and brings up each tip" {
       tips += 1
     }
 
-    if tab.is_focused("How it works") { break }
+    if tab.is_focused(role(:button, "How it works")) { break }
   }
 
   expect things == tab.count(css("main div:empty"))

@@ -62,6 +62,9 @@ view Gauge() {
   }
 }
 
+// The pointer rests on the label, but the keyboard's focus is on the switch, so both have this.
+const easing_tip = "At a marked width, tighten or loosen the turns until the rows are in line"
+
 view Controls() {
   live is_paused = studio.at_loom.is_paused
 
@@ -99,10 +102,11 @@ view Controls() {
         <Icon name={icons.plus}/>
       </button>
     </div>
-    <label data-tip="At a marked width, tighten or loosen the turns until the rows are in line">
+    <label data-tip={easing_tip}>
       <input
         type="checkbox"
         role="switch"
+        data-tip={easing_tip}
         checked={studio.at_loom.eases}
         on.change={studio.set_easing(checked)}
       />
