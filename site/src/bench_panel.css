@@ -12,7 +12,7 @@
 #skein {
   position: absolute; left: calc(18 * var(--end)); top: calc(22 * var(--end));
   width: calc(183 * var(--end)); height: calc(128 * var(--end));
-  cursor: crosshair; touch-action: none; user-select: none;
+  cursor: crosshair; touch-action: none; user-select: none; --label-bottom: -2.2em;
 }
 
 /* Each button lies over a jar that the scene draws. */

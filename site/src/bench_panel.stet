@@ -1,5 +1,6 @@
 // The controls for tying and dyeing.
 import icons { Icon }
+import ./arrow_pad { ArrowPad }
 import ./craft/dye { Dye }
 import ./studio
 import ./workshop/brush { Brush, Fold, Touch }
@@ -19,16 +20,19 @@ pub view BenchPanel() {
 
 var tool = Brush {}
 
-// Where the pointer last was on the skein, and which pointer is held down, if any is.
-var pointer: Touch? = none
-var stroking_id: Int? = none
-live is_stroking = @stroking_id is not none
+type Holder = pointer(id: Int) | space_bar
+
+// Where the pointer or the arrows last were on the skein, and what's held down, if anything is.
+var place = Touch { column: 30, bundle: 16 }
+var is_aiming = false
+var holder: Holder? = none
+live is_stroking = @holder is not none
 
 live is_dipping = studio.at_bench.is_dipping()
 
 // The spots that a touch would change, for the scene to light up.
-pub live aim = if @pointer is some(at) and not @is_stroking and not @is_dipping {
-  @tool.covers(at, at)
+pub live aim = if @is_aiming and not @is_stroking and not @is_dipping {
+  @tool.covers(@place, @place)
 } else {
   []
 }
@@ -37,41 +41,46 @@ fn touch_of(event: PointerEvent) -> Touch {
   Touch.at(event.x / max(event.width, 1.0), event.y / max(event.height, 1.0))
 }
 
-fn press(event: PointerEvent) {
-  if event.button != 0 or @is_stroking { return }
-  (@pointer, @stroking_id) = (touch_of(event), event.id)
+fn press(by: Holder, at: Touch) {
+  if @is_stroking { return }
+  (@place, @holder) = (at, by)
   studio.begin_stroke()
-  follow(event)
+  follow(by, at)
 }
 
 // A second finger is ignored, or the stroke would zigzag between the two.
-fn is_other_finger(event: PointerEvent) -> Bool { @is_stroking and @stroking_id != event.id }
+fn is_held_by_other(by: Holder) -> Bool { @is_stroking and @holder != by }
 
-fn follow(event: PointerEvent) {
-  if is_other_finger(event) { return }
-  to = touch_of(event)
-  if @is_stroking {
-    studio.set_ties(@tool.covers(@pointer else to, to), @tool.is_tying)
-  }
-
-  @pointer = to
+fn follow(by: Holder, to: Touch) {
+  if is_held_by_other(by) { return }
+  if @is_stroking { studio.set_ties(@tool.covers(@place, to), @tool.is_tying) }
+  (@place, @is_aiming) = (to, true)
 }
 
-fn release(event: PointerEvent) {
-  if not is_other_finger(event) { (@pointer, @stroking_id) = (none, none) }
+fn release(by: Holder, is_still_aiming: Bool = false) {
+  if not is_held_by_other(by) { (@holder, @is_aiming) = (none, is_still_aiming) }
 }
 
 view SkeinSurface() {
   <div
     id="skein"
-    role="img"
+    role="group"
     aria-label="The skein. Drag across it to tie it off."
-    on.pointerdown={press(event)}
-    on.pointermove={follow(event)}
-    on.pointerup={release(event)}
-    on.pointercancel={release(event)}
-    on.pointerleave={release(event)}
-  ></div>
+    on.pointerdown={if event.button == 0 { press(:pointer(event.id), touch_of(event)) }}
+    on.pointermove={follow(:pointer(event.id), touch_of(event))}
+    on.pointerup={release(:pointer(event.id))}
+    on.pointercancel={release(:pointer(event.id))}
+    on.pointerleave={release(:pointer(event.id))}
+  >
+    <ArrowPad
+      label="Aim with the arrows, and hold Space to tie."
+      on.focus={follow(:space_bar, @place)}
+      on.arrow={follow(:space_bar, @place.moved(value.right, -value.down))}
+      on.keydown.space.prevent={press(:space_bar, @place)}
+      on.keyup={if event.key == " " { release(:space_bar, is_still_aiming: true) }}
+      on.blur={release(:space_bar)}
+    />
+  </div>
 }
 
 view Jars() {

@@ -25,6 +25,14 @@ pub fn Touch.at(x: F64, y: F64) -> Touch {
   }
 }
 
+// It stops at the skein's edges.
+pub fn Touch.moved(self, right: Int, up: Int) -> Touch {
+  Touch {
+    column: (@column + right).clamp(0, skein.columns - 1),
+    bundle: (@bundle + up).clamp(0, skein.bundles - 1),
+  }
+}
+
 // Two spots lie on each other in the folded skein if this is the same for both.
 fn Fold.layer(self, column: Int, bundle: Int) -> (Int, Int) {
   (bounce(column, @across), if @up == 0 { 0 } else { bounce(bundle, @up) })

@@ -25,3 +25,4 @@ test "any stroke covers both of its ends" (brush: Brush, from: Touch, to: Touch)
 
 expect Touch.at(0.0, 1.0) == Touch { column: 0, bundle: 0 }
 expect Touch.at(1.5, -0.5) == Touch { column: 60, bundle: 31 }
+expect Touch { column: 60, bundle: 0 }.moved(1, -1) == Touch { column: 60, bundle: 0 }
