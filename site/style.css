@@ -20,6 +20,7 @@ main {
 .dyeing > header { display: flex; align-items: center; justify-content: space-between; gap: 8px; }
 h1 { margin: 0; font: italic 400 clamp(1.6rem, 2.1vw, 2.4rem) / 1.2 var(--font-heading); color: #f6ecd6; }
 
+#bolt { position: relative; }
 .no-gpu { position: fixed; top: 40%; left: 50%; translate: -50%; }
 
 /* In a narrow window the loom comes first, with the bench below it. */

@@ -65,12 +65,14 @@ view Page() {
     <LoomPanel/>
     <div
       id="bolt"
-      role="img"
+      role="group"
       aria-label="All the cloth so far, hung up small"
       on.pointerdown={magnifier.over_bolt(event)}
       on.pointermove={magnifier.over_bolt(event)}
       on.pointerleave={magnifier.put_down()}
-    ></div>
+    >
+      <magnifier.GlassPad over={:bolt}/>
+    </div>
     <tooltips.Tooltips/>
     if @has_gpu == false { <p class="alert danger no-gpu">"This page needs WebGPU."</p> }
   </main>

@@ -67,6 +67,10 @@ pub view Help() {
         "The other tags suggest where the thread's own repeats fit the loom. At a gold one the "
         "colors line up every two rows, and at a blue one every four or six, as a plaid."
       </p>
+      <p>
+        "Without a pointer, Tab to the skein, aim with the arrows, and hold Space to tie. On the loom "
+        "or the bolt, the arrows move the glass."
+      </p>
       <shortcuts.Sheet commands={commands}/>
       <footer>
         <button class="primary" on.click={@is_open = false}>"Back to the loom"</button>

@@ -21,6 +21,7 @@ pub view LoomPanel() {
       on.pointerleave={magnifier.put_down()}
     >
       <Gauge/>
+      <magnifier.GlassPad over={:loom}/>
     </div>
     <Controls/>
     <p class="report">{report(studio.at_loom)}</p>
