@@ -25,9 +25,16 @@ table place_value(dye: Dye) -> Int {
   :walnut   => 64
 }
 
+// The rules for dyeing are all stated in `dips`. This makes sure that it counts from none, and that
+// a shade has nothing in it besides.
+pub proof fn dips_tell_the_shade(shade: Shade, other: Shade) {
+  claim every bath: Dye { dips(undyed, bath) == 0 and 0 <= dips(shade, bath) <= 3 }
+  claim (shade == other) == every bath: Dye { dips(shade, bath) == dips(other, bath) }
+}
+
 // The shade after one more dip.
 pub fn dipped(shade: Shade, bath: Dye) -> Shade {
-  claim dips(result, bath) == min(dips(shade, bath) + 1, deepest)
+  claim dips(result, bath) == min(dips(shade, bath) + 1, 3)
   claim every other: Dye { other == bath or dips(result, other) == dips(shade, other) }
 
   if dips(shade, bath) == deepest { shade } else { u8(Int(shade) + place_value(bath)) }

@@ -35,13 +35,24 @@ pub type Bench {
     if old @is_dipping() { @work == old @work }
   }
 
-pub fn Bench.new(take work: Skein = Skein()) -> Bench { Bench { work } }
+  // Only a dip puts the skein in the vat, where it can't be worked on.
+  claim every method except [dip, step] { old @is_dipping() or not @is_dipping() }
+
+pub fn Bench.new(take work: Skein = Skein()) -> Bench {
+  claim result.work == work and not result.is_dipping()
+
+  Bench { work }
+}
 
 // While the skein is in the vat, it can only be given up, by Undo or for a new one.
 pub fn Bench.is_dipping(self) -> Bool { @last_dip is some(dip) and dip.seconds < dip_seconds }
 
 pub fn Bench.step(edit self, seconds: F32) {
   claim @work == old @work
+
+  // Time puts no skein in the vat, and brings one out after 2.2 seconds.
+  claim if seconds >= 0.0 and not old @is_dipping() { not @is_dipping() }
+  claim if old @last_dip is some(dip) { @is_dipping() == (dip.seconds + seconds < 2.2) }
 
   if edit @last_dip is some(dip) { dip.seconds += seconds }
 }
@@ -74,6 +85,11 @@ pub fn Bench.dip(edit self, bath: Dye, part_of: Step = :alone) {
   }
 
   claim @work.ties == (old @work).ties
+  claim if old @is_dipping() {
+    identical(self, old self)
+  } else {
+    @last_dip?.seconds == 0.0 and @is_dipping()
+  }
 
   if @is_dipping() { return }
   before = copy @work
