@@ -36,15 +36,14 @@ fn dye_stripes(tab: BrowserTab) {
   }
 }
 
-// The width and the turn of each row, worked out by hand. The widest rows put the thread 120 ends
-// ahead, which is too far to pull in, so the turns are then as loose as they can be.
-const woven: List<(Int, Int)> = [(177, 3), (177, 3), (237, 3), (237, 3)] + List.filled(7, (177, 15))
+const rows_read = 11
 
-// Weaves those rows, and stops halfway through the next. The loom weaves five rows a second.
-fn drift_and_ease(tab: BrowserTab) {
+// Weaves two rows at 177, two at this width and seven eased ones at 177, and stops halfway through
+// the next. The loom weaves five rows a second.
+fn drift_and_ease(tab: BrowserTab, width: Int) {
   tab.click("Ease the turns")
   tab.click("Weave it")
-  tab.type("Width", "237")
+  tab.type("Width", "{width}")
   wait(700ms)
   tab.click("Ease the turns")
   tab.click("Weave 177 ends wide")
@@ -53,11 +52,10 @@ fn drift_and_ease(tab: BrowserTab) {
 }
 
 // The height of a row's middle. The one that's being laid is at the fell.
-fn height_of(row: Int) -> F64 { 80.0 + F64(woven.size - row) * 4.0 / 3.0 }
+fn height_of(row: Int) -> F64 { 80.0 + F64(rows_read - row) * 4.0 / 3.0 }
 
 // A loop goes out level with its own row, bends, and comes back level with the next.
-fn read_loop(tab: BrowserTab, row: Int) -> List<Hue> {
-  (width, turn) = woven[row]
+fn read_loop(tab: BrowserTab, row: Int, width: Int, turn: Int) -> List<Hue> {
   List.filled_by(turn, k => {
     (beyond, y) = if 2 * k + 1 < turn {
       (F64(k) + 0.5, height_of(row))
@@ -71,11 +69,13 @@ fn read_loop(tab: BrowserTab, row: Int) -> List<Hue> {
   })
 }
 
-test "the cloth on the screen is the thread in order, along each row and round each loop" {
-  set_time_limit(8m)
+// `eased_turns` are those of the last seven rows, worked out by hand.
+fn expect_thread_on_screen(drift_width: Int, eased_turns: [Int]) {
+  woven = [177, 177, drift_width, drift_width].map(width => (width, 3))
+    + eased_turns.map(turn => (177, turn))
   tab = open_workshop()
   dye_stripes(tab)
-  drift_and_ease(tab)
+  drift_and_ease(tab, drift_width)
 
   // With three pixels for each of the page's, a thread is several pixels thick.
   tab.resize(1100, 700, pixel_ratio: 3.0)
@@ -94,7 +94,21 @@ test "the cloth on the screen is the thread in order, along each row and round e
     }
 
     expect stripes_read >= 5
-    expect read_loop(tab, row) == List.filled_by(turn, k => hue_along_thread(start + width + k))
+    expect read_loop(tab, row, width, turn)
+      == List.filled_by(turn, k => hue_along_thread(start + width + k))
     start += width + turn
   }
+}
+
+// The widest rows put the thread 120 ends ahead, which is too far to pull in, so the turns are then
+// as loose as they can be.
+test "the cloth on the screen is the thread in order, along each row and round each loop" {
+  set_time_limit(8m)
+  expect_thread_on_screen(237, [15, 15, 15, 15, 15, 15, 15])
+}
+
+// These put it 6 ends ahead, and a tight turn pulls in two.
+test "the cloth on the screen is the thread in order round tightened turns too" {
+  set_time_limit(8m)
+  expect_thread_on_screen(180, [1, 1, 1, 3, 3, 3, 3])
 }

@@ -1,4 +1,6 @@
 import ../craft/patterns { Pattern }
+import ../craft/dye
+import ../craft/samples { resisted }
 import ./brush { Brush, Touch }
 import ./student { Design, Detours, Dyeing, is_picture, wander, weave_rows }
 
@@ -71,6 +73,35 @@ test "a fine line in large tiles comes back after 24 rows at 178" {
   weaver.set_width(178)
   weave_rows(edit weaver, 1 + 24)
   expect_way_back(weaver)
+}
+
+// A pale band every so many columns, which is centered on the posts.
+fn is_in_band(column: Int, spacing: Int) -> Bool { (column + 2) % spacing < 5 }
+
+test "at every gold tag, easing stands a thread's bands upright, wherever she has wandered" (
+  is_wide: Bool,
+  detours: Detours,
+) {
+  set_time_limit(4m)
+  spacing = if is_wide { 30 } else { 20 }
+  var weaver = Weaver(Loom(Thread.unwind(resisted((column, _) => is_in_band(column, spacing)))))
+  gold = weaver.marks.filter(mark => mark.rows == 2)
+  expect gold.size >= 4
+  for mark in gold {
+    wander(edit weaver, detours)
+    weaver.eases = true
+    weaver.set_width(mark.width)
+    weave_rows(edit weaver, 28)
+
+    // The bands go on across the loom as they were tied, give or take two ends of feathering.
+    for row in weaver.forecast(8) {
+      for end, shade in row.cells {
+        expect [-2, 0, 2].any(
+          slip => is_in_band((3 + end + slip) / 3, spacing) == (shade == dye.undyed)
+        )
+      }
+    }
+  }
 }
 
 test "a long day's weaving keeps only the newest rows" {
