@@ -1,13 +1,13 @@
 // The controls on the loom and under it.
 import icons { Icon }
-import ./craft/easing
 import ./craft/loom
 import ./craft/repeats { Mark }
 import ./magnifier
 import ./scene/loom_scene
 import ./studio
 import ./tags
-import ./workshop/weaver { Pace, Weaver }
+import ./workshop/report { describe, report }
+import ./workshop/weaver { Pace }
 
 live width = studio.at_loom.loom.width
 live marks = studio.at_loom.marks
@@ -24,7 +24,7 @@ pub view LoomPanel() {
       <magnifier.GlassPad over={:loom}/>
     </div>
     <Controls/>
-    <p class="report">{report(studio.at_loom)}</p>
+    <p class="report">{report(studio.at_loom).text()}</p>
   </section>
 }
 
@@ -116,33 +116,7 @@ view Controls() {
   </div>
 }
 
-fn describe(mark: Mark) -> Text {
-  "{mark.percent()}% of the thread repeats after {mark.repeat} ends, which is {mark.rows} rows."
-}
-
 fn tip(mark: Mark) -> Text {
   if not mark.is_from_frame() { return describe(mark) }
   "The frame's own width, where your picture comes back. {describe(mark)}"
-}
-
-fn report(at_loom: Weaver) -> Text {
-  chosen: Int = at_loom.loom.width
-  nearest = at_loom.marks.min_by(mark => (mark.width - chosen).abs())
-    else return "No repeat stands out in this thread, so the loom has no marks."
-  if nearest.width != chosen {
-    gap = (chosen - nearest.width).abs().with_noun("end", "ends")
-    side = if chosen > nearest.width { "wider" } else { "narrower" }
-    return "Drifting: {gap} {side} than the mark at {nearest.width}."
-  }
-
-  is_astray = nearest.is_from_frame() and not easing.is_on_picture(at_loom.loom)
-  if is_astray and not at_loom.eases {
-    return "Out of line: ease the turns to bring the picture back."
-  }
-
-  if is_astray or at_loom.is_easing() {
-    return "Easing the turns at the edges, to bring the rows into line."
-  }
-
-  "{if nearest.rows == 2 { "Lined up" } else { "Plaid" }}: {describe(nearest)}"
 }
