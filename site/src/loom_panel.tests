@@ -1,5 +1,5 @@
 import test_tabs { BrowserTab, css, open_tab, wait }
-import ./looking { is_dyed, color_on_loom, draw, on_loom, open_workshop, stroke_between }
+import ./looking { is_dyed, color_on_loom, draw, on_loom, open_page, open_workshop, stroke_between }
 
 with test_tabs
 
@@ -148,6 +148,30 @@ test "the loom isn't lined up while the shuttle has yet to come back from a wide
     expect tab.is_visible(easing_report)
     tab.click("Wider")
   }
+}
+
+test "a paused loom says at once that the stars have to be eased at 132, or are out of line" {
+  set_time_limit(8m)
+  tab = open_page()
+
+  // At one row a second, there are two rows at 177 and eleven at 133.
+  tab.click("Slow")
+  tab.click("Weave it")
+  wait(1500ms)
+  tab.type("Width", "133")
+  wait(11s)
+  tab.click("Pause")
+  tab.click("Weave 132 ends wide")
+  expect tab.texts(css(".report")) == [easing_report]
+  tab.click("Ease the turns")
+  expect tab.texts(css(".report")) == [out_of_line]
+
+  tab.click("Ease the turns")
+  tab.click("Weave")
+  wait(6s)
+  expect tab.texts(css(".report")) == [easing_report]
+  wait(1s)
+  expect tab.is_visible("Lined up: 75% of the thread repeats after 270 ends, which is 2 rows.")
 }
 
 test "a new width narrows the later rows, and leaves the earlier ones as they were" {

@@ -51,3 +51,67 @@ test "the report is true after each row of a drift that ends in line" (eases: Bo
     expect_true_reports(at_loom, eases)
   }
 }
+
+fn thread_of(pattern: Pattern) -> Thread { Thread.unwind(pattern.picture(0).dyed()) }
+
+// The stars after two rows at 177, with the shuttle on the left.
+fn new_stars(eases: Bool) -> Weaver {
+  var at_loom = Weaver(Loom(thread_of(:stars)))
+  weave_rows(edit at_loom, 1)
+  at_loom.eases = eases
+  at_loom
+}
+
+// Weaves some rows at one width, and then chooses another.
+fn stray(edit at_loom: Weaver, rows: Int, at: Width, then: Width) {
+  at_loom.set_width(at)
+  weave_rows(edit at_loom, rows)
+  at_loom.set_width(then)
+}
+
+// Expects the loom to say that it's easing until it has woven just this many rows.
+fn expect_easing_for(edit at_loom: Weaver, rows: Int) {
+  for _ in 0..rows {
+    expect line(at_loom) == easing_report
+    weave_rows(edit at_loom, 1)
+  }
+}
+
+const lined_up_at_132 = "Lined up: 75% of the thread repeats after 270 ends, which is 2 rows."
+const plaid_at_117 = "Plaid: 57% of the thread repeats after 720 ends, which is 6 rows."
+
+test "without easing, the stars are out of line at 132 after a drift, until it's switched on" {
+  var at_loom = new_stars(false)
+  at_loom.set_width(132)
+  expect line(at_loom) == lined_up_at_132
+  stray(edit at_loom, 12, 133, 132)
+  expect line(at_loom) == out_of_line
+  weave_rows(edit at_loom, 40)
+  expect line(at_loom) == out_of_line
+  at_loom.eases = true
+  expect_easing_for(edit at_loom, 6)
+  expect line(at_loom) == lined_up_at_132
+}
+
+test "easing is reported at once, though the shuttle has a row of 133 still to weave" {
+  var at_loom = new_stars(true)
+  stray(edit at_loom, 11, 133, 132)
+  expect at_loom.loom.next_width() == 133
+  expect_easing_for(edit at_loom, 7)
+  expect line(at_loom) == lined_up_at_132
+}
+
+test "a drift that has come round by itself is lined up at once" {
+  var at_loom = new_stars(false)
+  stray(edit at_loom, 90, 133, 132)
+  expect line(at_loom) == lined_up_at_132
+}
+
+test "a blue tag is a plaid without easing, and again once it has been eased" {
+  var at_loom = new_stars(false)
+  stray(edit at_loom, 12, 178, 117)
+  expect line(at_loom) == plaid_at_117
+  at_loom.eases = true
+  expect_easing_for(edit at_loom, 6)
+  expect line(at_loom) == plaid_at_117
+}
