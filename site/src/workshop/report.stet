@@ -2,6 +2,7 @@
 import ../craft/easing
 import ../craft/loom { Width }
 import ../craft/repeats { Mark }
+import ../craft/thread { frame_width, turn_length }
 import ./weaver { Weaver }
 
 pub type Report =
@@ -13,6 +14,22 @@ pub type Report =
   | drifting(width: Width, nearest: Width)
 
 pub fn report(at_loom: Weaver) -> Report {
+  spec width = at_loom.loom.width
+  spec is_gold = any mark in at_loom.marks { mark.width == width and mark.rows == 2 }
+  spec is_blue = any mark in at_loom.marks { mark.width == width and mark.rows != 2 }
+
+  // The next row is of this width, and easing would leave its turn alone, as it then would the
+  // rest.
+  spec is_in_line =
+    at_loom.loom.next_width() == width and easing.next_turn(at_loom.loom) == turn_length
+  claim (result is :lined_up(_)) == (is_gold and is_in_line)
+  claim (result is :plaid(_)) == (is_blue and (is_in_line or not at_loom.eases))
+  claim (result is :easing) == ((is_gold or is_blue) and not is_in_line and at_loom.eases)
+  claim (result is :out_of_line) == (is_gold and not is_in_line and not at_loom.eases)
+
+  // A student is never told that her own picture is back when it isn't.
+  claim if width == frame_width and result is :lined_up(_) { easing.is_on_picture(at_loom.loom) }
+
   chosen = at_loom.loom.width
   nearest = at_loom.marks.min_by(mark => (mark.width - chosen).abs()) else return :no_marks
   if nearest.width != chosen { return :drifting(chosen, nearest.width) }

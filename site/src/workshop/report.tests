@@ -115,3 +115,35 @@ test "a blue tag is a plaid without easing, and again once it has been eased" {
   expect_easing_for(edit at_loom, 6)
   expect line(at_loom) == plaid_at_117
 }
+
+// Weaves ahead with easing on, for longer than it can take, and looks at the rows.
+fn would_be_left_alone(take at_loom: Weaver) -> Bool {
+  at_loom.eases = true
+  at_loom.forecast(30).all(row => row.cells.size == at_loom.loom.width and row.turn.size == 3)
+}
+
+// Chooses each tag in turn, and compares the line with the rows to come, until easing must be over.
+fn expect_true_at_tags(wandered: Weaver, eases: Bool) {
+  for mark in wandered.marks {
+    var at_loom = copy wandered
+    at_loom.eases = eases
+    at_loom.set_width(mark.width)
+    settled = "{if mark.rows == 2 { "Lined up" } else { "Plaid" }}: {describe(mark)}"
+    astray = if eases { easing_report } else if mark.rows == 2 { out_of_line } else { settled }
+    for rows in [0, 1, 1, 9, 17] {
+      weave_rows(edit at_loom, rows)
+      expect line(at_loom) == if would_be_left_alone(at_loom) { settled } else { astray }
+    }
+  }
+}
+
+test "at every tag, the line is true of the rows to come, whatever was dyed and woven" (
+  design: Design,
+  detours: Detours,
+  eases: Bool,
+) {
+  set_time_limit(8m)
+  var at_loom = Weaver(Loom(design.weft()))
+  wander(edit at_loom, detours)
+  expect_true_at_tags(at_loom, eases)
+}
