@@ -21,8 +21,13 @@ pub fn lead(weaving: Loom) -> Int {
   (weaving.used - outward).floor_mod(cycle(weaving))
 }
 
-// Whether the rows to come are those that the frame held. They aren't while the shuttle has yet to
-// come back from a row of another width.
+// Whether the rows to come need no easing at the chosen width. They aren't in line while the shuttle
+// has yet to come back from a row of another.
+pub fn is_in_line(weaving: Loom) -> Bool {
+  weaving.next_width() == weaving.width and lead(weaving) == 0
+}
+
+// Whether the rows to come are those that the frame held.
 pub fn is_on_picture(weaving: Loom) -> Bool {
   // The next row starts where one of the frame's passes did, and goes the same way.
   spec pass = weaving.used.floor_div(pass_length)
@@ -31,7 +36,7 @@ pub fn is_on_picture(weaving: Loom) -> Bool {
   claim result == (is_frame_wide and weaving.used == pass * pass_length and is_same_way)
 
   proof gcd_with_itself(2 * pass_length)
-  weaving.width == frame_width and weaving.next_width() == frame_width and lead(weaving) == 0
+  weaving.width == frame_width and is_in_line(weaving)
 }
 
 proof fn gcd_with_itself(n: Size) { claim n.gcd(n) == n }
@@ -81,6 +86,23 @@ pub fn next_turn(weaving: Loom) -> Turn {
   } else {
     turn_length + min(behind, most_loosening)
   }
+}
+
+// If the next row is of the chosen width and easing leaves its turn alone, the same goes for every
+// row after it. This is only here to be proved.
+pub fn stays_in_line(take weaving: Loom, rows: Size) -> Bool {
+  require weaving.next_width() == weaving.width and next_turn(weaving) == turn_length
+  claim result
+
+  for _ in 0..rows {
+    invariant rows_left(weaving) == 0
+
+    spec before = weaving
+    weaving.weave_row(next_turn(weaving))
+    proof eased_row_comes_nearer(before, weaving)
+  }
+
+  weaving.next_width() == weaving.width and next_turn(weaving) == turn_length
 }
 
 // On the picture, a row shows its bundle of the frame the right way round, within two ends of where

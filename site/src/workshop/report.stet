@@ -34,9 +34,13 @@ pub fn report(at_loom: Weaver) -> Report {
   nearest = at_loom.marks.min_by(mark => (mark.width - chosen).abs()) else return :no_marks
   if nearest.width != chosen { return :drifting(chosen, nearest.width) }
 
-  is_astray = nearest.is_from_frame() and not easing.is_on_picture(at_loom.loom)
-  if is_astray and not at_loom.eases { return :out_of_line }
-  if is_astray or at_loom.is_easing() { return :easing }
+  if not easing.is_in_line(at_loom.loom) {
+    if at_loom.eases { return :easing }
+
+    // A plaid has no picture to bring back.
+    if nearest.rows == 2 { return :out_of_line }
+  }
+
   if nearest.rows == 2 { :lined_up(nearest) } else { :plaid(nearest) }
 }
 

@@ -113,8 +113,6 @@ pub fn Weaver.step(edit self, seconds: F32) {
   }
 }
 
-pub fn Weaver.is_easing(self) -> Bool { @turn_for(@loom) != thread.turn_length }
-
 fn Weaver.throw_shuttle(edit self) {
   claim identical(self, Weaver { ..old self, loom: @loom })
   claim @loom.row_count() == old @loom.row_count() + 1 and @loom.width == old @loom.width
