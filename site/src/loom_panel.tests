@@ -174,6 +174,20 @@ test "a paused loom says at once that the stars have to be eased at 132, or are 
   expect tab.is_visible("Lined up: 75% of the thread repeats after 270 ends, which is 2 rows.")
 }
 
+test "the loom gives the figures of a steady width with no tag, for the thread that's on it" {
+  set_time_limit(8m)
+  tab = open_workshop()
+  tab.type("Width", "102")
+  expect tab.texts(css(".report"))
+    == ["No tag here, but 61% of the thread repeats after 630 ends, which is 6 rows."]
+  weave_stroke(tab, "Fine", "Large tiles", (50, 29), (15, 14))
+  tab.type("Width", "111")
+  expect tab.texts(css(".report"))
+    == ["No tag here, but 82% of the thread repeats after 456 ends, which is 4 rows."]
+  tab.type("Width", "102")
+  expect tab.texts(css(".report")) == ["Drifting: 6 ends narrower than the mark at 108."]
+}
+
 test "a new width narrows the later rows, and leaves the earlier ones as they were" {
   set_time_limit(8m)
   tab = open_workshop()

@@ -2,7 +2,8 @@ import ../craft/loom { Loom }
 import ../craft/patterns { Pattern }
 import ../craft/skein { Skein }
 import ../craft/thread { Thread }
-import ./student { Design, Detours, is_picture, wander, weave_rows }
+import ./brush { Brush, Touch }
+import ./student { Design, Detours, Dyeing, is_picture, wander, weave_rows }
 
 const easing_report = "Easing the turns at the edges, to bring the rows into line."
 const out_of_line = "Out of line: ease the turns to bring the picture back."
@@ -146,4 +147,50 @@ test "at every tag, the line is true of the rows to come, whatever was dyed and 
   var at_loom = Weaver(Loom(design.weft()))
   wander(edit at_loom, detours)
   expect_true_at_tags(at_loom, eases)
+}
+
+fn line_at(edit at_loom: Weaver, width: Width) -> Text {
+  at_loom.set_width(width)
+  line(at_loom)
+}
+
+fn tagged(at_loom: Weaver) -> List<Int> { at_loom.marks.map(mark => Int(mark.width)) }
+
+test "the lozenges are steady at 192, which has no tag and isn't eased" (eases: Bool) {
+  var at_loom = Weaver(Loom(thread_of(:lozenges)))
+  at_loom.eases = eases
+  expect tagged(at_loom) == [87, 102, 117, 132, 147, 162, 177, 207, 237]
+  expect line_at(edit at_loom, 191) == "Drifting: 14 ends wider than the mark at 177."
+  weave_rows(edit at_loom, 12)
+  for _ in 0..30 {
+    expect line_at(edit at_loom, 192)
+      == "No tag here, but 51% of the thread repeats after 780 ends, which is 4 rows."
+    weave_rows(edit at_loom, 1)
+  }
+
+  expect at_loom.loom.rows.all(row => row.turn.size == 3)
+}
+
+test "the stars are steady at 102, and the fish that follow them aren't" {
+  var at_loom = new_stars(true)
+  expect line_at(edit at_loom, 102)
+    == "No tag here, but 61% of the thread repeats after 630 ends, which is 6 rows."
+  expect line_at(edit at_loom, 101) == "Drifting: 8 ends narrower than the mark at 109."
+  at_loom.knot_on(thread_of(:fish))
+  expect line_at(edit at_loom, 102) == "Drifting: 15 ends wider than the mark at 87."
+}
+
+test "a width that stands out is steady three ends from a tag, and drifting at two" {
+  first = Dyeing {
+    brush: Brush { is_broad: false, fold: :tiles },
+    from: Touch { column: 50, bundle: 29 },
+    to: Touch { column: 15, bundle: 14 },
+    bath: :indigo,
+  }
+
+  var at_loom = Weaver(Loom(Design { first, more: [] }.weft()))
+  expect tagged(at_loom) == [87, 108, 132, 153, 177, 219]
+  expect line_at(edit at_loom, 111)
+    == "No tag here, but 82% of the thread repeats after 456 ends, which is 4 rows."
+  expect line_at(edit at_loom, 130) == "Drifting: 2 ends narrower than the mark at 132."
 }
