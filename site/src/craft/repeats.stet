@@ -29,7 +29,7 @@ spec fn matches_after(weft: Thread, distance: Int) -> Int {
     .count(at => weft.shades[at] == weft.shades[(at + distance).floor_mod(length)])
 }
 
-spec fn has_true_figures(mark: Mark, weft: Thread) -> Bool {
+pub spec fn has_true_figures(mark: Mark, weft: Thread) -> Bool {
   mark.repeat == mark.rows * (mark.width + turn_length)
     and mark.matches == matches_after(weft, mark.repeat)
 }
@@ -54,7 +54,7 @@ spec fn chance(weft: Thread, rows: Int) -> Int {
 
 // The colors line up better here than on either side, and over a quarter of the way from chance to
 // perfectly.
-spec fn stands_out(weft: Thread, width: Int, rows: Int) -> Bool {
+pub spec fn stands_out(weft: Thread, width: Int, rows: Int) -> Bool {
   opaque
   here = matches_at(weft, width, rows)
   here > matches_at(weft, width - 1, rows)

@@ -1,7 +1,7 @@
 // The line under the loom, which tells a student what the chosen width does with her thread.
 import ../craft/easing
 import ../craft/loom { Width }
-import ../craft/repeats { Mark }
+import ../craft/repeats { Mark, has_true_figures, stands_out }
 import ../craft/thread { frame_width, turn_length }
 import ./weaver { Weaver }
 
@@ -11,6 +11,7 @@ pub type Report =
   | plaid(Mark)
   | easing
   | out_of_line
+  | no_tag(Mark)
   | drifting(width: Width, nearest: Width)
 
 pub fn report(at_loom: Weaver) -> Report {
@@ -29,6 +30,33 @@ pub fn report(at_loom: Weaver) -> Report {
 
   // A student is never told that her own picture is back when it isn't.
   claim if width == frame_width and result is :lined_up(_) { easing.is_on_picture(at_loom.loom) }
+
+  // Away from the tags, a width that stands out is never said to drift, and all the others are.
+  spec weft = at_loom.loom.weft
+  spec is_clear = every mark in at_loom.marks { (mark.width - width).abs() >= 3 }
+  spec is_steady = is_clear and any rows in 2..=6 by 2 { stands_out(weft, width, rows) }
+  claim (result is :no_marks) == every shade in weft.shades { shade == weft.shades[0] }
+  claim if result is not :no_marks { (result is :no_tag(_)) == is_steady }
+  claim if result is not :no_marks {
+    (result is :drifting(_, _)) == not (is_gold or is_blue or is_steady)
+  }
+
+  // It names the fewest rows at which the width stands out.
+  claim if result is :no_tag(peak) {
+    peak.rows is 2 | 4 | 6
+      and every rows in 2..=peak.rows by 2 { stands_out(weft, width, rows) == (rows == peak.rows) }
+  }
+
+  // Whatever figures it gives are true of the thread that's on the loom, at the chosen width.
+  claim if result is :lined_up(mark) | :plaid(mark) | :no_tag(mark) {
+    mark.width == width and has_true_figures(mark, weft)
+  }
+
+  claim if result is :drifting(here, tag) {
+    here == width
+      and at_loom.marks.any(mark => mark.width == tag)
+      and at_loom.marks.all(mark => (mark.width - width).abs() >= (tag - width).abs())
+  }
 
   chosen = at_loom.loom.width
   nearest = at_loom.marks.min_by(mark => (mark.width - chosen).abs()) else return :no_marks
@@ -51,6 +79,7 @@ pub fn Report.text(self) -> Text {
     :plaid(mark) => "Plaid: {describe(mark)}"
     :easing => "Easing the turns at the edges, to bring the rows into line."
     :out_of_line => "Out of line: ease the turns to bring the picture back."
+    :no_tag(peak) => "No tag here, but {describe(peak)}"
     :drifting(width, nearest) => {
       gap = (width - nearest).abs().with_noun("end", "ends")
       side = if width > nearest { "wider" } else { "narrower" }

@@ -194,3 +194,67 @@ test "a width that stands out is steady three ends from a tag, and drifting at t
     == "No tag here, but 82% of the thread repeats after 456 ends, which is 4 rows."
   expect line_at(edit at_loom, 130) == "Drifting: 2 ends narrower than the mark at 132."
 }
+
+// What the loom should say of each width that stands out, worked out from README.md's words alone.
+fn steady_lines(weft: Thread) -> Map<Int, Text> {
+  (shades, size) = (weft.shades, weft.shades.size)
+  var lines = Map<Int, Text>()
+  for rows in [2, 4, 6] {
+    var counts = Map<Int, Int>()
+    for width in 86..=238 {
+      var count = 0
+      for at, shade in shades {
+        if shade == shades[(at + rows * (width + 3)) % size] { count += 1 }
+      }
+
+      counts[width] = count
+    }
+
+    average = counts.values().sum() / counts.size
+    for width in 87..=237 {
+      here = counts[width]
+      is_peak = here > counts[width - 1] and here > counts[width + 1]
+      if is_peak and 4 * (here - average) > size - average and not lines.has(width) {
+        lines[width] = "No tag here, but {here * 100 / size}% of the thread repeats after "
+          + "{rows * (width + 3)} ends, which is {rows} rows."
+      }
+    }
+  }
+
+  lines
+}
+
+// Slides across the whole loom, and checks the line at each width that has no tag.
+fn expect_true_between_tags(take at_loom: Weaver) {
+  (steady, tags) = (steady_lines(at_loom.loom.weft), tagged(at_loom))
+  for width in 87..=237 {
+    if tags.has(width) { continue }
+    said = line_at(edit at_loom, width)
+    if tags.min_by(tag => (tag - width).abs()) is some(tag) {
+      gap = (tag - width).abs()
+      if gap >= 3 and steady.get(width) is some(figures) {
+        expect said == figures
+      } else {
+        expect said.starts_with("Drifting: {gap} end") and said.ends_with(" the mark at {tag}.")
+      }
+    } else {
+      expect said == "No repeat stands out in this thread, so the loom has no marks."
+    }
+  }
+}
+
+test "between the tags, the line is true of any design that follows the stars on to the loom" (
+  design: Design,
+  detours: Detours,
+) {
+  set_time_limit(8m)
+  var at_loom = new_stars(true)
+  at_loom.knot_on(design.weft())
+  wander(edit at_loom, detours)
+  expect_true_between_tags(at_loom)
+}
+
+test "between the tags, the line is true of every pattern in the book" {
+  set_time_limit(8m)
+  for pattern in Pattern.all { expect_true_between_tags(Weaver(Loom(thread_of(pattern)))) }
+}
