@@ -21,8 +21,8 @@ pub fn lead(weaving: Loom) -> Int {
   (weaving.used - outward).floor_mod(cycle(weaving))
 }
 
-// Whether the rows to come need no easing at the chosen width. They aren't in line while the shuttle
-// has yet to come back from a row of another.
+// Whether the rows to come need no easing at the chosen width. They aren't in line while the
+// shuttle has yet to come back from a row of another.
 pub fn is_in_line(weaving: Loom) -> Bool {
   weaving.next_width() == weaving.width and lead(weaving) == 0
 }

@@ -1,10 +1,10 @@
-import ./repeats
+import ./samples { marks_of }
 import ./thread { Thread }
 
 test "every pattern takes several baths, and lines up at the frame's width and at some other" {
   for pattern in Pattern.all {
     picture = pattern.picture(1)
-    widths = repeats.find_marks(Thread.unwind(picture.dyed())).map(mark => Int(mark.width))
+    widths = marks_of(Thread.unwind(picture.dyed())).map(mark => Int(mark.width))
     expect picture.baths().size >= 2
     expect widths.has(thread.frame_width) and widths.size >= 2
   }
@@ -20,7 +20,7 @@ table usual_tags(pattern: Pattern) -> Str {
 
 // Each tag is written as its width and its rows.
 fn tags_of(picture: Picture) -> Text {
-  marks = repeats.find_marks(Thread.unwind(picture.dyed()))
+  marks = marks_of(Thread.unwind(picture.dyed()))
   marks.map(mark => "{mark.width}/{mark.rows}").join(" ")
 }
 

@@ -80,8 +80,33 @@ pub spec fn keep_apart(marks: [Mark]) -> Bool {
   }
 }
 
-// The frame's width and the best others for a thread, from the narrowest.
-pub fn find_marks(weft: Thread) -> List<Mark> {
+// Every width that stands out, whether or not there's room to mark it. One that does so over two,
+// four and six rows is here three times. This is slow, so it's done once for each thread.
+pub fn find_peaks(weft: Thread) -> List<Mark> {
+  claim every peak in result {
+    is_measured(peak, weft) and peak.rows is 2 | 4 | 6 and stands_out(weft, peak.width, peak.rows)
+  }
+
+  claim every rows in 2..=6 by 2 {
+    every width in 87..=237 {
+      if stands_out(weft, width, rows) {
+        result.any(peak => peak.width == width and peak.rows == rows)
+      }
+    }
+  }
+
+  claim never panics
+  claim terminates
+
+  if is_one_shade(weft) { return [] }
+  peaks(weft, 2) + peaks(weft, 4) + peaks(weft, 6)
+}
+
+fn is_one_shade(weft: Thread) -> Bool { weft.shades.all(shade => shade == weft.shades[0]) }
+
+// The frame's width and the best of a thread's peaks, from the narrowest.
+pub fn find_marks(weft: Thread, found: [Mark]) -> List<Mark> {
+  proved require found == find_peaks(weft)
   claim every mark in result { has_true_figures(mark, weft) }
   claim every mark in result { mark.width == frame_width or is_measured(mark, weft) }
 
@@ -117,8 +142,7 @@ pub fn find_marks(weft: Thread) -> List<Mark> {
   claim never panics
   claim terminates
 
-  if weft.shades.all(shade => shade == weft.shades[0]) { return [] }
-  found = peaks(weft, 2) + peaks(weft, 4) + peaks(weft, 6)
+  if is_one_shade(weft) { return [] }
   choose(frame_mark(weft), found)
 }
 

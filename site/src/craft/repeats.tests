@@ -1,8 +1,8 @@
 import ./loom { Loom }
-import ./samples { resisted, speckled }
+import ./samples { marks_of, resisted, speckled }
 
 fn widths(weft: Thread, rows: Rows) -> List<Int> {
-  find_marks(weft).filter(mark => mark.rows == rows).map(mark => Int(mark.width))
+  marks_of(weft).filter(mark => mark.rows == rows).map(mark => Int(mark.width))
 }
 
 // A pale band every so many columns, which is centered on the posts.
@@ -26,7 +26,7 @@ test "a lopsided design lines up at the frame's width, and makes plaid at simple
 }
 
 test "a thread of one color has no repeat to find" {
-  expect find_marks(Thread.unwind(resisted((_, _) => false))).is_empty()
+  expect marks_of(Thread.unwind(resisted((_, _) => false))).is_empty()
 }
 
 test "random speckles line up only at the width that they were tied at" {
@@ -36,7 +36,7 @@ test "random speckles line up only at the width that they were tied at" {
 // This weaves the cloth, and compares each row with the one that the mark says it will match.
 test "the cloth lines up as well as each mark says" {
   weft = banded(20)
-  for mark in find_marks(weft) {
+  for mark in marks_of(weft) {
     var trial = Loom(weft), same = 0
     trial.set_width(mark.width)
     for _ in 0..200 + mark.rows { trial.weave_row(turn_length) }

@@ -1,5 +1,6 @@
 // Skeins and threads for the tests to share.
 import random
+import ./repeats { Mark }
 import ./skein { Skein }
 import ./thread { Thread }
 
@@ -19,3 +20,5 @@ pub fn speckled(seed: u8) -> Thread {
   var rng = random.new(u64(seed))
   Thread.unwind(resisted((_, _) => rng.below(2) == 0))
 }
+
+pub fn marks_of(weft: Thread) -> List<Mark> { repeats.find_marks(weft, repeats.find_peaks(weft)) }
