@@ -188,6 +188,18 @@ test "the loom gives the figures of a steady width with no tag, for the thread t
   expect tab.texts(css(".report")) == ["Drifting: 6 ends narrower than the mark at 108."]
 }
 
+test "the controls stay put when a longer line comes under them" {
+  set_time_limit(8m)
+  tab = open_tab("/")
+  for (width, height) in [(960, 700), (390, 800)] {
+    tab.resize(width, height)
+    tab.type("Width", "101")
+    before = tab.bounding_box("Wider")
+    tab.click("Wider")
+    expect tab.has_text(css(".report"), "No tag here") and tab.bounding_box("Wider") == before
+  }
+}
+
 test "a new width narrows the later rows, and leaves the earlier ones as they were" {
   set_time_limit(8m)
   tab = open_workshop()
