@@ -26,7 +26,7 @@ test "the loom weaves stars, from the fell downward" {
 }
 
 // Where the shuttle's pale wood is, to the nearest ten ends.
-fn shuttle_places(tab: BrowserTab) -> List<Int> {
+fn shuttle_heights(tab: BrowserTab) -> List<Int> {
   List.filled_by(21, k => k * 10 - 10).filter(x => color_on_loom(tab, F64(x), 75.3).r > 140)
 }
 
@@ -34,10 +34,10 @@ test "the dyed thread runs from the reel, and the shuttle crosses the warp" {
   set_time_limit(8m)
   tab = open_workshop()
   draw(tab)
-  first = shuttle_places(tab)
+  first = shuttle_heights(tab)
   wait(100ms)
   draw(tab)
-  second = shuttle_places(tab)
+  second = shuttle_heights(tab)
   expect List.filled_by(9, k => on_loom(tab, 19.0, 33.0 + F64(k) * 0.5)).any(is_dyed)
   expect 1 <= first.size <= 3 and 1 <= second.size <= 3 and first != second
   expect List
@@ -135,6 +135,20 @@ test "in a window of any shape, the page fits across and the loom shows half a p
       expect rows_shown >= 48.0
       expect tab.bounding_box("Weave 222 ends wide").width < 30.0 * end
     }
+  }
+}
+
+test "in a window of any width, nothing moves when the line under the loom changes" {
+  set_time_limit(8m)
+  tab = open_tab("/")
+  for width in [320, 360, 390, 480, 568, 600, 667, 768, 899, 900, 960, 1024, 1100, 1280, 2560] {
+    tab.resize(width, 700)
+    heights = ["178", "177", "132", "102"].map(ends => {
+      tab.type("Width", ends)
+      (tab.bounding_box(css("#loom")).height, tab.bounding_box(css(".report")).height)
+    })
+
+    expect heights.all(pair => pair == heights[0])
   }
 }
 
