@@ -1,4 +1,4 @@
-.weaving { display: flex; flex-direction: column; gap: 8px; min-width: 0; min-height: 0; }
+.weaving { display: flex; flex-direction: column; gap: 8px; min-width: 0; min-height: 0; container-type: inline-size; }
 
 /* The loom is 310 ends across, so --end turns the scene's units into lengths. */
 #loom { position: relative; flex: 1; container-type: inline-size; --end: calc(100cqw / 310); }
@@ -46,9 +46,10 @@
 .controls, .report { padding-left: 7%; }
 @media (max-width: 599px) {
   .controls, .report { padding-left: 0; }
-  .report { min-height: 3em; }
   .tag { padding: 2px 3px; }
 }
 .stepper { display: flex; align-items: center; gap: 8px; }
 .stepper span { min-width: 7.2em; text-align: center; font-variant-numeric: tabular-nums; }
 .report { margin: 0; min-height: 1.5em; text-align: center; color: #d6cdbc; }
+/* Where the longest report may need two lines, they're kept for it, so that nothing jumps. */
+@container (max-width: 560px) { .report { min-height: 3em; } }
