@@ -22,8 +22,8 @@ pub fn report(at_loom: Weaver) -> Report {
   spec is_gold = any mark in at_loom.marks { mark.width == width and mark.rows == 2 }
   spec is_blue = any mark in at_loom.marks { mark.width == width and mark.rows != 2 }
 
-  // The next row is of this width, and easing would leave its turn alone, as it then would the
-  // rest.
+  // The next row is of this width, and easing would leave its turn alone. easing.stays_in_line
+  // shows that the same then goes for all the turns to come.
   spec is_in_line =
     at_loom.loom.next_width() == width and easing.next_turn(at_loom.loom) == turn_length
   claim (result is :lined_up(_)) == (is_gold and is_in_line)
@@ -34,7 +34,7 @@ pub fn report(at_loom: Weaver) -> Report {
   // A student is never told that her own picture is back when it isn't.
   claim if width == frame_width and result is :lined_up(_) { easing.is_on_picture(at_loom.loom) }
 
-  // Away from the tags, a width that stands out is never said to drift, and all the others are.
+  // A width with no tag is said to drift, unless it's clear of the tags and stands out.
   spec weft = at_loom.loom.weft
   spec is_clear = every mark in at_loom.marks { (mark.width - width).abs() >= 3 }
   spec is_steady = is_clear and any rows in 2..=6 by 2 { stands_out(weft, width, rows) }
