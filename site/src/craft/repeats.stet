@@ -214,7 +214,7 @@ fn peaks(weft: Thread, rows: Rows) -> List<Mark> {
   // the way from the average to a perfect score.
   average = scores.sum() / scores.size
   prove every k in 0..153 { scores[k] == matches_at(weft, 86 + k, rows) }
-  prove average == chance(weft, rows)
+  prove average == chance(weft, rows)  // This is what the claims call chance.
   bar = average + (length - average) / 4
   var found = List<Mark>()
   for width in loom.narrowest..loom.widest + 1 {
