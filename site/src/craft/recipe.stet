@@ -33,11 +33,15 @@ pub fn Picture.needs_tie(self, spot: Spot, bath: Bath) -> Bool {
   dye.dips(@shades[spot], bath.color) < bath.depth
 }
 
+pub fn Picture.tie_for(self, edit work: Skein, bath: Bath) {
+  for spot in 0..skein.spot_count { work.set_tie(spot, @needs_tie(spot, bath)) }
+}
+
 // Ties and dips a fresh skein all at once.
 pub fn Picture.dyed(self) -> Skein {
   var work = Skein()
   for bath in @baths() {
-    for spot in 0..skein.spot_count { work.set_tie(spot, @needs_tie(spot, bath)) }
+    @tie_for(edit work, bath)
     work.dip(bath.color)
   }
 

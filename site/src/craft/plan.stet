@@ -1,0 +1,78 @@
+// A tying plan, which tells a student how to make a picture from white thread.
+import ./dye
+import ./recipe { Bath, Picture }
+import ./skein { Skein, Spot, spot_count }
+
+// `chart` is the skein as it goes into the bath. The counts are of spots, since the bath before.
+pub data Step { bath: Bath, chart: Skein, to_tie: Int, to_untie: Int }
+
+pub fn steps(picture: Picture) -> List<Step> {
+  // Each bath has just those spots tied that are to end with fewer dips of its dye.
+  claim result.map(step => step.bath) == picture.baths()
+  claim every step in result { has_its_ties(step, picture) }
+
+  // Starting from a white skein, each chart has the colors that the baths before it leave, and each
+  // count is true of the ties. The last bath leaves the picture.
+  claim every at, step in result { follows(step, result[..at].last()) }
+  claim every spot in 0..spot_count { shade_after(result.last(), spot) == picture.shades[spot] }
+
+  var work = Skein(), plan = List<Step>()
+  for bath in picture.baths() {
+    before = copy work
+    picture.tie_for(edit work, bath)
+    plan.push(Step {
+      bath,
+      chart: work,
+      to_tie: count_tied(work, but_not: before),
+      to_untie: count_tied(before, but_not: work),
+    })
+
+    work.dip(bath.color)
+  }
+
+  plan
+}
+
+fn count_tied(work: Skein, but_not: Skein) -> Int {
+  var count = 0
+  for spot in 0..spot_count {
+    if work.ties[spot] and not but_not.ties[spot] { count += 1 }
+  }
+
+  count
+}
+
+spec fn has_its_ties(step: Step, picture: Picture) -> Bool {
+  every spot in 0..spot_count {
+    step.chart.ties[spot] == (dye.dips(picture.shades[spot], step.bath.color) < step.bath.depth)
+  }
+}
+
+// Before the first bath, the skein is white and has no ties.
+spec fn shade_after(last: Step?, spot: Spot) -> dye.Shade {
+  step = last else return dye.undyed
+  shade = step.chart.shades[spot]
+  if step.chart.ties[spot] { shade } else { dye.dipped(shade, step.bath.color) }
+}
+
+spec fn was_tied(last: Step?, spot: Spot) -> Bool { last is some(step) and step.chart.ties[spot] }
+
+spec fn follows(step: Step, last: Step?) -> Bool {
+  spots = range_list(0, spot_count)
+  step.to_tie == spots.count(spot => step.chart.ties[spot] and not was_tied(last, spot))
+    and step.to_untie == spots.count(spot => was_tied(last, spot) and not step.chart.ties[spot])
+    and every spot in 0..spot_count { step.chart.shades[spot] == shade_after(last, spot) }
+}
+
+pub fn Step.title(self) -> Text {
+  match @bath.depth {
+    1 => "{@bath.color.label}"
+    2 => "{@bath.color.label} again"
+    else => "{@bath.color.label} a third time"
+  }
+}
+
+pub fn Step.instruction(self) -> Text {
+  noun = if @to_tie == 1 { "spot" } else { "spots" }
+  "Tie {@to_tie.with_commas()} {noun}, and untie {@to_untie.with_commas()}."
+}

@@ -1,0 +1,56 @@
+import ./dye { Dye, Shade }
+import ./patterns { Pattern }
+
+fn wording(picture: Picture) -> List<Text> {
+  steps(picture).map(step => "{step.title()}. {step.instruction()}")
+}
+
+expect wording(Pattern.stars.picture(0)) == [
+  "Marigold. Tie 1,645 spots, and untie 0.",
+  "Madder. Tie 307 spots, and untie 1,097.",
+  "Indigo. Tie 513 spots, and untie 172.",
+]
+
+expect wording(Pattern.fish.picture(0)) == [
+  "Marigold. Tie 1,563 spots, and untie 0.",
+  "Madder. Tie 57 spots, and untie 0.",
+  "Indigo. Tie 332 spots, and untie 1,255.",
+  "Indigo again. Tie 146 spots, and untie 0.",
+]
+
+expect wording(Pattern.wells.picture(0))
+  == ["Indigo. Tie 370 spots, and untie 0.", "Indigo again. Tie 141 spots, and untie 0."]
+
+expect wording(Picture.paint((_, _) => dye.undyed)) == []
+
+test "one dark spot is enough for three baths" {
+  picture = Picture.paint((column, bundle) => {
+    dye.shade_of(List.filled(if bundle == 0 and column < 2 { 3 - column } else { 1 }, Dye.walnut))
+  })
+
+  expect wording(picture) == [
+    "Walnut. Tie 0 spots, and untie 0.",
+    "Walnut again. Tie 1,950 spots, and untie 0.",
+    "Walnut a third time. Tie 1 spot, and untie 0.",
+  ]
+}
+
+test "a student who follows the plan sees each chart, and ends with the picture" (
+  shades: List<Shade>,
+) {
+  picture = Picture.paint((column, bundle) => shades.get((column + bundle) % 40) else dye.undyed)
+  var work = Skein()
+  for step in steps(picture) {
+    var tied = 0, untied = 0
+    for spot in 0..spot_count {
+      if step.chart.ties[spot] == work.ties[spot] { continue }
+      if work.ties[spot] { untied += 1 } else { tied += 1 }
+      work.set_tie(spot, not work.ties[spot])
+    }
+
+    expect work == step.chart and (tied, untied) == (step.to_tie, step.to_untie)
+    work.dip(step.bath.color)
+  }
+
+  expect work.shades == picture.shades
+}
