@@ -33,6 +33,21 @@ pub fn spot_under(position: Position) -> Spot {
   skein.spot_at(fold(there_and_back / ends_per_column), pass / passes_per_bundle)
 }
 
+// A part of the thread that lay on this spot. A pass always reaches the post that it's heading for,
+// so it takes one that goes to the left for the first column, and to the right for the others.
+pub fn position_on(column: Column, bundle: skein.Bundle) -> Position {
+  claim spot_under(result) == skein.spot_at(column, bundle)
+
+  first = bundle * passes_per_bundle
+  (pass, crossed) = if column == 0 {
+    (first + 1 - first % 2, skein.columns - 1)
+  } else {
+    (first + first % 2, column)
+  }
+
+  pass * pass_length + (crossed - 1) * ends_per_column + max(-slips[pass % slips.size], 0)
+}
+
 // How many ends ahead of its bundle a pass lies.
 pub spec fn slip_of(pass: Size) -> Int {
   claim -2 <= result <= 2

@@ -56,8 +56,8 @@ pub fn Weaver.set_width(edit self, width: Width) {
   @since_resized = 0.0
 }
 
-// Starts a new thread at the left edge and at the frame's width, so that its picture comes first.
-pub fn Weaver.knot_on(edit self, take weft: Thread) {
+// Starts a new thread at the left edge. At the frame's width, its picture comes first.
+pub fn Weaver.knot_on(edit self, take weft: Thread, width: Width = thread.frame_width) {
   // The old thread takes the shuttle back to the left, if it's not there, and is then given up.
   spec is_away = old @loom.next_heading() == :leftward
   spec way_back = if is_away { old @loom.next_width() + old @turn_for(@loom) } else { 0 }
@@ -66,13 +66,14 @@ pub fn Weaver.knot_on(edit self, take weft: Thread) {
       + stretch(old @loom.weft, old @loom.used, way_back)
       + stretch(weft, 0, @loom.used)
   claim @loom.row_count() == old @loom.row_count() + if is_away { 2 } else { 1 }
-  claim @loom.weft == weft and @loom.used == thread.pass_length and easing.is_on_picture(@loom)
+  claim @loom.weft == weft and @loom.width == width and @loom.used == width + thread.turn_length
+  claim easing.is_in_line(@loom) and (width != thread.frame_width or easing.is_on_picture(@loom))
 
   if @loom.next_heading() == :leftward { @throw_shuttle() }
   @peaks = repeats.find_peaks(weft)
   @marks = repeats.find_marks(weft, @peaks)
   @loom.knot_on(weft)
-  @set_width(thread.frame_width)
+  @set_width(width)
   (@progress, @since_knotted, @is_paused) = (0.0, 0.0, false)
   @throw_shuttle()
 }

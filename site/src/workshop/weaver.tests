@@ -1,5 +1,6 @@
 import ../craft/patterns { Pattern }
 import ../craft/dye
+import ../craft/sample { Sample }
 import ../craft/samples { resisted }
 import ./brush { Brush, Touch }
 import ./student { Design, Detours, Dyeing, is_picture, wander, weave_rows }
@@ -131,4 +132,34 @@ test "a new thread starts from the left with its own marks, and spares the old r
   weaver.knot_on(fresh.loom.weft)
   expect weaver.loom.rows[..before.size] == before
   expect weaver.loom.rows.last() == fresh.loom.rows[0] and weaver.marks == fresh.marks
+}
+
+fn expect_swatch(edit weaver: Weaver, kept: Sample) {
+  weaver.knot_on(kept.weft(), width: kept.width)
+  first = weaver.loom.rows.size - 1
+  weave_rows(edit weaver, 95)
+  expect weaver.loom.rows[first..] == kept.swatch()
+}
+
+test "the fish take the shuttle back at 133, and then come the stars' swatch at 132" {
+  var weaver = weaving(:fish)
+  weaver.set_width(133)
+  weave_rows(edit weaver, 4)
+  weaver.is_paused = true
+  way_back = weaver.forecast(1)[0]
+  expect way_back.heading == :leftward and way_back.cells.size == 133
+
+  expect_swatch(edit weaver, Sample { picture: Pattern.stars.picture(0), width: 132 })
+  expect weaver.loom.rows[5] == way_back and weaver.loom.rows.size == 6 + 96
+}
+
+test "a sample weaves its swatch at a tag of any kind or between them, eased or not" (eases: Bool) {
+  set_time_limit(2m)
+  var weaver = weaving(:fish)
+  weaver.eases = eases
+  for rows_before, width in [87, 109, 117, 132, 177, 178, 237] {
+    weaver.set_width(200)
+    weave_rows(edit weaver, rows_before)
+    expect_swatch(edit weaver, Sample { picture: Pattern.stars.picture(0), width })
+  }
 }
