@@ -27,7 +27,7 @@ h1 { margin: 0; font: italic 400 clamp(1.6rem, 2.1vw, 2.4rem) / 1.2 var(--font-h
 @media (max-width: 899px) {
   main {
     height: auto; min-height: 100dvh; padding: 12px; gap: 8px 6px;
-    grid-template: auto minmax(min(85dvh, 100vw + 130px), auto) auto auto auto / minmax(0, 1fr) 12%;
+    grid-template: auto minmax(min(85dvh + 44px, 100vw + 174px), auto) auto auto auto / minmax(0, 1fr) 12%;
   }
   .dyeing { display: contents; }
   .dyeing > * { grid-column: 1 / -1; justify-self: center; width: min(100%, 480px); }
@@ -40,3 +40,11 @@ dialog { width: min(44rem, 100% - 2rem); max-width: none; }
 dialog h2:focus-visible { outline: none; }
 dialog p { color: inherit; }
 dl.shortcuts { display: grid; grid-template-columns: repeat(auto-fit, minmax(12rem, 1fr)); column-gap: 2rem; }
+
+/* The sample book and its plans. */
+dialog.wide-sheet { width: min(1260px, 100% - 1rem); overscroll-behavior: contain; }
+.wide-sheet > header { display: flex; flex-wrap: wrap; align-items: center; gap: 8px 12px; margin-bottom: 12px; }
+.wide-sheet > header h2 { flex: auto; min-width: 0; margin: 0; overflow-wrap: anywhere; }
+
+/* At the bottom, a notice would cover the buttons under the loom. */
+.toasts { --toasts-inset: 1rem 1rem auto auto; }

@@ -2,6 +2,7 @@
 import browser
 import gpu
 import graphics
+import widgets/toasts
 import widgets/tooltips
 import ./bench_panel { BenchPanel }
 import ./help { Help }
@@ -74,6 +75,7 @@ view Page() {
       <magnifier.GlassPad over={:bolt}/>
     </div>
     <tooltips.Tooltips/>
+    <toasts.ToastList/>
     if @has_gpu == false { <p class="alert danger no-gpu">"This page needs WebGPU."</p> }
   </main>
 }

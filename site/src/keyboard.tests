@@ -47,7 +47,7 @@ test "the keys hold the glass over the loom and the bolt, just as the pointer do
   tab = open_workshop()
   tab.click("Pause")
   bare = across_the_loom(tab)
-  for (control, id) in [("Weave 222 ends wide", "#loom"), ("Ease the turns", "#bolt")] {
+  for (control, id) in [("Weave 222 ends wide", "#loom"), ("Sample book", "#bolt")] {
     tab.focus(control)
     press_all(tab, "tab left left down")
     by_keys = across_the_loom(tab)
@@ -92,6 +92,6 @@ test "Tab comes to each thing that the scene draws, and brings up each tip" {
     if tab.is_focused(role(:button, "How it works")) { break }
   }
 
-  expect things == tab.count(css("main div:empty"))
+  expect things == tab.count(css("main div:empty:not(.toasts)"))
   expect tips == tab.count(css(tipped))
 }

@@ -3,6 +3,7 @@ import icons { Icon }
 import ./craft/loom
 import ./craft/repeats { Mark }
 import ./magnifier
+import ./sample_book { SampleBook }
 import ./scene/loom_scene
 import ./studio
 import ./tags
@@ -25,6 +26,7 @@ pub view LoomPanel() {
     </div>
     <Controls/>
     <p class="report">{report(studio.at_loom).text()}</p>
+    <SampleBook/>
   </section>
 }
 

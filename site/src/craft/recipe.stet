@@ -1,9 +1,11 @@
 // How to get a picture onto a skein: which baths to use, and what to tie off before each.
+import json { Json }
 import ./dye { Dye, Shade }
 import ./skein { Bundle, Column, Skein, Spot }
 
 // The shade that's wanted at each spot.
 pub type Picture { pub readonly shades: List<Shade> } where shades.size == skein.spot_count
+pub Picture is Json
 
 pub fn Picture.paint(shade_at: fn(Column, Bundle) -> Shade) -> Picture {
   Picture {

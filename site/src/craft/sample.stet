@@ -1,4 +1,5 @@
 // A cloth that's worth keeping, and all that it takes to make it again.
+import json { Json }
 import ./cloth { Row }
 import ./loom { Loom, Width }
 import ./recipe { Picture }
@@ -7,6 +8,7 @@ import ./thread { Thread }
 pub const swatch_rows = 96
 
 pub data Sample { picture: Picture, width: Width }
+pub Sample is Json
 
 // The frame may hold another skein by now, so the shades are read from the thread itself.
 pub fn Sample.of(weaving: Loom) -> Sample {

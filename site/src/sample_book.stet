@@ -1,0 +1,60 @@
+// The buttons that keep a cloth and open the sample book, and the book itself.
+import icons { Icon }
+import widgets/dialog
+import widgets/toasts
+import ./craft/sample { Sample }
+import ./shelf
+import ./studio
+import ./workshop/book { Entry, Refusal, most_samples }
+
+var is_open = false
+
+pub view SampleBook() {
+  <div class="keeping">
+    <button on.click={keep()}><Icon name={icons.bookmark_plus}/>"Keep this cloth"</button>
+    <button on.click={open()}><Icon name={icons.book_open}/>"Sample book"</button>
+  </div>
+  if @is_open { <Book/> }
+}
+
+fn open() {
+  shelf.refresh()
+  @is_open = true
+}
+
+fn keep() {
+  cloth = Sample.of(studio.at_loom.loom)
+  shelf.keep(cloth) catch refusal { return toasts.show(reason(refusal), kind: :warning) }
+  toasts.show("Kept in the sample book, at {cloth.width} ends.", kind: :success)
+}
+
+fn reason(refusal: Refusal) -> Text {
+  match refusal {
+    :already_kept => "This cloth is already in the book, at this width."
+    :full => "The book is full. Remove one of its {most_samples} samples to keep this cloth."
+    :not_saved => "This cloth couldn't be saved. The browser's storage is full or switched off."
+  }
+}
+
+view Book() {
+  <dialog.Dialog class="wide-sheet" aria-label="Your samples" on.close={@is_open = false}>
+    <header>
+      <h2 tabindex="-1" autofocus>"Your samples"</h2>
+      <span class="muted">"{shelf.entries.size} of {most_samples}"</span>
+      <button on.click={@is_open = false}>"Close"</button>
+    </header>
+    if shelf.entries.is_empty() {
+      <p class="empty">"There are none yet. “Keep this cloth” adds the one that's on the loom."</p>
+    }
+    <div class="samples" tabindex="-1">
+      for id, entry in shelf.entries key id { <Card entry={entry}/> }
+    </div>
+  </dialog.Dialog>
+}
+
+view Card(entry: Entry) {
+  <article aria-label="{entry.title()}, {entry.sample.width} ends wide">
+    <b>{entry.title()}</b>
+    <p>"{entry.sample.width} ends wide"</p>
+  </article>
+}

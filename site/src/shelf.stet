@@ -1,0 +1,42 @@
+// Keeps the sample book in the browser. Each entry has a key of its own, so that saving one can't
+// lose another, whatever other tabs are doing. The page shows only what it has read back.
+import json
+import page
+import storage
+import ./craft/sample { Sample }
+import ./workshop/book { Entry, Refusal }
+
+const prefix = "sample/"
+
+// Unlike `:local`, this area outlasts a crash of the browser.
+const area = page.StorageArea.unsent
+
+// Each is under its key, and the newest is first.
+pub var entries = read_all()
+
+live other_tabs = storage.watch(prefix, on.outside_change: refresh())
+
+pub fn refresh() { @entries = read_all() }
+
+// An entry that can't be read is left where it is, and isn't shown.
+fn read_all() -> Map<Text, Entry> {
+  var found = List<(Text, Entry)>()
+  for key in Storage.keys(area) {
+    if key.starts_with(prefix) and read_entry(key) is some(entry) { found.push((key, entry)) }
+  }
+
+  Map.of(found.sorted_by(((_, entry)) => entry.number).reversed(), pair => pair)
+}
+
+fn read_entry(key: Str) -> Entry? { json.try_decode<Entry>(try Storage.get(area, key)) }
+
+pub fn keep(wanted: Sample) {
+  // This tab may not have heard of what another has kept.
+  refresh()
+  entry = book.next_entry(@entries.values(), wanted)
+  if not Storage.set_if_unchanged(area, "{prefix}{page.uuid()}", none, json.encode(entry)) {
+    fail Refusal.not_saved
+  }
+
+  refresh()
+}
