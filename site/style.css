@@ -38,7 +38,7 @@ h1 { margin: 0; font: italic 400 clamp(1.6rem, 2.1vw, 2.4rem) / 1.2 var(--font-h
 
 dialog { width: min(44rem, 100% - 2rem); max-width: none; }
 dialog h2:focus-visible { outline: none; }
-dialog p { color: inherit; }
+dialog p { color: inherit; overflow-wrap: anywhere; }
 dl.shortcuts { display: grid; grid-template-columns: repeat(auto-fit, minmax(12rem, 1fr)); column-gap: 2rem; }
 
 /* The sample book and its plans. */
@@ -46,5 +46,5 @@ dialog.wide-sheet { width: min(1260px, 100% - 1rem); overscroll-behavior: contai
 .wide-sheet > header { display: flex; flex-wrap: wrap; align-items: center; gap: 8px 12px; margin-bottom: 12px; }
 .wide-sheet > header h2 { flex: auto; min-width: 0; margin: 0; overflow-wrap: anywhere; }
 
-/* At the bottom, a notice would cover the buttons under the loom. */
-.toasts { --toasts-inset: 1rem 1rem auto auto; }
+/* A notice goes over the title, clear of the buttons under the loom. A dialog's own are at its top. */
+:root:not(:has(dialog[open])) .toasts { --toasts-inset: 0.5rem auto auto 1rem; }

@@ -2,6 +2,7 @@
 import browser
 import gpu
 import graphics
+import widgets/dialog
 import widgets/toasts
 import widgets/tooltips
 import ./bench_panel { BenchPanel }
@@ -76,6 +77,7 @@ view Page() {
     </div>
     <tooltips.Tooltips/>
     <toasts.ToastList/>
+    <dialog.ConfirmDialog/>
     if @has_gpu == false { <p class="alert danger no-gpu">"This page needs WebGPU."</p> }
   </main>
 }

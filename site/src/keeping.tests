@@ -1,5 +1,5 @@
 // Helpers for tests that use the sample book.
-import test_tabs { BrowserTab, css }
+import test_tabs { BrowserTab, css, in_row }
 
 pub fn keep_at(tab: BrowserTab, width: Int) {
   tab.type("Width", "{width}")
@@ -22,4 +22,12 @@ pub fn widths_in_book(tab: BrowserTab) -> List<Int> {
   found = widths(tab)
   tab.click("Close")
   found
+}
+
+// A control on the sample of this width.
+pub fn on_sample(width: Int, control: Str) -> Text { in_row("{width} ends wide", control) }
+
+pub fn remove_sample(tab: BrowserTab, width: Int) {
+  tab.click(on_sample(width, "Remove"))
+  tab.click("Remove it")
 }

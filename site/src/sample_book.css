@@ -2,5 +2,7 @@
 @media (min-width: 600px) { .keeping { padding-left: 7%; } }
 
 .samples { display: grid; grid-template-columns: repeat(auto-fill, minmax(min(270px, 100%), 1fr)); gap: 16px; outline: none; }
-article { display: grid; gap: 8px; min-width: 0; padding: 12px; border: 1px solid var(--border); border-radius: var(--radius); }
+article { display: grid; grid-template-columns: minmax(0, 1fr); gap: 8px; min-width: 0; padding: 12px; border: 1px solid var(--border); border-radius: var(--radius); }
 article p { margin: 0; }
+input { max-width: none; }
+.offers { display: grid; grid-template-columns: auto auto; gap: 6px; }

@@ -7,6 +7,8 @@ import ./shelf
 import ./studio
 import ./workshop/book { Entry, Refusal, most_samples }
 
+const no_storage = "The browser's storage is full or switched off."
+
 var is_open = false
 
 pub view SampleBook() {
@@ -32,7 +34,7 @@ fn reason(refusal: Refusal) -> Text {
   match refusal {
     :already_kept => "This cloth is already in the book, at this width."
     :full => "The book is full. Remove one of its {most_samples} samples to keep this cloth."
-    :not_saved => "This cloth couldn't be saved. The browser's storage is full or switched off."
+    :not_saved => "This cloth couldn't be saved. {no_storage}"
   }
 }
 
@@ -47,14 +49,50 @@ view Book() {
       <p class="empty">"There are none yet. “Keep this cloth” adds the one that's on the loom."</p>
     }
     <div class="samples" tabindex="-1">
-      for id, entry in shelf.entries key id { <Card entry={entry}/> }
+      for id, entry in shelf.entries key id { <Card id={id} entry={entry}/> }
     </div>
   </dialog.Dialog>
 }
 
-view Card(entry: Entry) {
+view Card(id: Str, entry: Entry) {
   <article aria-label="{entry.title()}, {entry.sample.width} ends wide">
-    <b>{entry.title()}</b>
+    <input
+      aria-label="Name"
+      placeholder={book.untitled}
+      autocomplete="off"
+      value={entry.name}
+      on.input={rename(id, value)}
+    />
     <p>"{entry.sample.width} ends wide"</p>
+    <div class="offers">
+      <button on.click={ask_to_remove(id, entry)}>"Remove"</button>
+    </div>
   </article>
+}
+
+fn rename(id: Str, name: Str) {
+  if not shelf.rename(id, name) { say_name_is_unsaved() }
+}
+
+// Each key that's typed is refused, and one notice at a time will do for them all.
+action say_name_is_unsaved() {
+  skip if running
+
+  toasts.show("That name couldn't be saved. {no_storage}", kind: :warning, duration: 5s)
+  await sleep(5s)
+}
+
+action ask_to_remove(id: Text, entry: Entry) {
+  skip if running
+
+  is_sure = await dialog.confirm(
+    "Remove this sample?",
+    detail: "“{entry.title()}”, at {entry.sample.width} ends, will be gone for good.",
+    accept: "Remove it",
+    is_destructive: true,
+  )
+
+  if is_sure and not shelf.remove(id) {
+    toasts.show("The browser wouldn't remove that sample.", kind: :warning)
+  }
 }

@@ -1,5 +1,5 @@
 import test_tabs { css, open_tab }
-import ./keeping { keep_at, last_notice, widths, widths_in_book }
+import ./keeping { keep_at, last_notice, on_sample, remove_sample, widths, widths_in_book }
 
 with test_tabs
 
@@ -63,4 +63,85 @@ test "an entry that can't be read is left alone, and spoils no other" {
   tab.reload()
   keep_at(tab, 101)
   expect widths_in_book(tab) == [101, 100] and tab.stored(:unsent, "sample/damaged") == damaged
+}
+
+test "a name is saved as it's typed, and sets off no shortcut" {
+  set_time_limit(8m)
+  tab = open_tab("/")
+  for width in [132, 178] { keep_at(tab, width) }
+  tab.click("Sample book")
+  tab.type(on_sample(178, "Name"), "Stars, 1 wider, sheared")
+  other = open_tab("/")
+  other.click("Sample book")
+  expect other.value(on_sample(178, "Name")) == "Stars, 1 wider, sheared"
+  tab.press("escape")
+  expect tab.value("Width") == "178" and tab.is_disabled("Undo")
+
+  tab.reload()
+  tab.click("Sample book")
+  expect widths(tab).map(width => (width, tab.value(on_sample(width, "Name"))))
+    == [(178, "Stars, 1 wider, sheared"), (132, "Untitled")]
+  tab.type(on_sample(132, "Name"), "Older")
+  expect widths(tab) == [178, 132]
+}
+
+test "a name that the browser won't save is refused, and the old one stays" {
+  set_time_limit(8m)
+  tab = open_tab("/")
+  keep_at(tab, 132)
+  tab.click("Sample book")
+  tab.set_storage_full(true)
+  tab.type("Name", "Mine")
+  expect tab.count(css(".toast"), showing: "That name couldn't be saved.") == 1
+  expect tab.value("Name") == "Untitled"
+}
+
+test "renaming doesn't bring back a sample that another tab has removed" {
+  set_time_limit(8m)
+  tab = open_tab("/")
+  keep_at(tab, 132)
+  tab.click("Sample book")
+  for key in tab.stored_keys(:unsent) { tab.store(:unsent, key, none, is_heard: false) }
+  tab.press_in("Name", "x")
+  expect widths(tab) == [] and not tab.stored_keys(:unsent).any(key => key.starts_with("sample/"))
+}
+
+test "a sample stays unless the student says to remove it" {
+  set_time_limit(8m)
+  tab = open_tab("/")
+  keep_at(tab, 132)
+  tab.click("Sample book")
+  tab.click("Remove")
+  expect tab.is_visible("“Untitled”, at 132 ends, will be gone for good.")
+  tab.click("Cancel")
+  tab.click("Remove")
+  tab.press("escape")
+  expect widths(tab) == [132]
+
+  // The focus has gone with the sample, and still the keys don't reach the workshop.
+  remove_sample(tab, 132)
+  tab.press("]")
+  expect widths(tab) == []
+  tab.click("Close")
+  expect tab.value("Width") == "132"
+}
+
+test "a full book or a full browser refuses a cloth, and loses no sample" {
+  set_time_limit(8m)
+  tab = open_tab("/")
+  for width in 87..=111 { keep_at(tab, width) }
+  expect last_notice(tab).starts_with("The book is full.")
+  tab.click("Sample book")
+  all = List.filled_by(24, k => 110 - k)
+  expect widths(tab) == all
+  remove_sample(tab, 100)
+  tab.click("Close")
+
+  tab.set_storage_full(true)
+  tab.click("Keep this cloth")
+  rest = all.filter(width => width != 100)
+  expect last_notice(tab).contains("couldn't be saved") and widths_in_book(tab) == rest
+  tab.set_storage_full(false)
+  tab.click("Keep this cloth")
+  expect last_notice(tab).starts_with("Kept") and widths_in_book(tab) == [111] + rest
 }

@@ -40,3 +40,21 @@ pub fn keep(wanted: Sample) {
 
   refresh()
 }
+
+// Returns false if the browser won't save it. A sample that another tab has removed stays removed.
+pub fn rename(key: Str, name: Str) -> Bool {
+  var is_saved = true
+  if Storage.get(area, key) is some(text) and json.try_decode<Entry>(text) is some(entry) {
+    is_saved = Storage.set_if_unchanged(area, key, text, json.encode(Entry { ..entry, name }))
+  }
+
+  refresh()
+  is_saved
+}
+
+// Returns false if the browser won't remove it.
+pub fn remove(key: Str) -> Bool {
+  is_removed = Storage.set(area, key, none)
+  refresh()
+  is_removed
+}
