@@ -5,7 +5,7 @@
 body { margin: 0; background: #1d2226; }
 
 /* The canvas lies behind everything, and draws each thing where its element is. */
-canvas { position: absolute; inset: 0; z-index: -1; width: 100%; height: 100%; }
+main > canvas { position: absolute; inset: 0; z-index: -1; width: 100%; height: 100%; }
 
 /* The bench, the loom and the bolt stand side by side, and grow with the window's height. */
 main {

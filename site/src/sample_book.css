@@ -6,3 +6,4 @@ article { display: grid; grid-template-columns: minmax(0, 1fr); gap: 8px; min-wi
 article p { margin: 0; }
 input { max-width: none; }
 .offers { display: grid; grid-template-columns: auto auto; gap: 6px; }
+canvas { justify-self: center; }

@@ -1,8 +1,11 @@
 // The buttons that keep a cloth and open the sample book, and the book itself.
+import browser
 import icons { Icon }
 import widgets/dialog
 import widgets/toasts
+import ./craft/loom
 import ./craft/sample { Sample }
+import ./scene/swatch
 import ./shelf
 import ./studio
 import ./workshop/book { Entry, Refusal, most_samples }
@@ -56,6 +59,7 @@ view Book() {
 
 view Card(id: Str, entry: Entry) {
   <article aria-label="{entry.title()}, {entry.sample.width} ends wide">
+    <Swatch cloth={entry.sample}/>
     <input
       aria-label="Name"
       placeholder={book.untitled}
@@ -68,6 +72,17 @@ view Card(id: Str, entry: Entry) {
       <button on.click={ask_to_remove(id, entry)}>"Remove"</button>
     </div>
   </article>
+}
+
+// All the swatches are to one scale, at which the widest fills its card.
+view Swatch(cloth: Sample) {
+  share = F64(swatch.canvas_width(cloth.width)) / F64(swatch.canvas_width(loom.widest))
+  <canvas
+    role="img"
+    aria-label="The first {sample.swatch_rows} rows of the cloth"
+    style.width="{share * 100.0}%"
+    on.mount={swatch.paint(element, cloth)}
+  ></canvas>
 }
 
 fn rename(id: Str, name: Str) {

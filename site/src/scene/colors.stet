@@ -6,6 +6,11 @@ const palette: List<Rgb> = List.filled_by(256, shade => mix_dyes(u8(shade)))
 
 pub fn of_shade(shade: Shade) -> Rgb { palette[shade] }
 
+pub fn css(color: Rgb) -> Text {
+  shown = color.to_srgb() * 255.0
+  "rgb({shown.r.round()} {shown.g.round()} {shown.b.round()})"
+}
+
 // Multiplying two strong colors gives mud, so the first dips are mixed by eye. Walnut, and any
 // further dip, then darkens that as a filter would.
 fn mix_dyes(shade: Shade) -> Rgb {
