@@ -31,3 +31,9 @@ pub fn remove_sample(tab: BrowserTab, width: Int) {
   tab.click(on_sample(width, "Remove"))
   tab.click("Remove it")
 }
+
+// Opens the book, and presses one of a sample's buttons.
+pub fn choose(tab: BrowserTab, width: Int, control: Str) {
+  tab.click("Sample book")
+  tab.click(on_sample(width, control))
+}

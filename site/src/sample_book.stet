@@ -69,6 +69,8 @@ view Card(id: Str, entry: Entry) {
     />
     <p>"{entry.sample.width} ends wide"</p>
     <div class="offers">
+      <button on.click={weave(entry.sample)}>"Weave"</button>
+      <button on.click={put_on_frame(entry.sample)}>"Put on the frame"</button>
       <button on.click={ask_to_remove(id, entry)}>"Remove"</button>
     </div>
   </article>
@@ -83,6 +85,16 @@ view Swatch(cloth: Sample) {
     style.width="{share * 100.0}%"
     on.mount={swatch.paint(element, cloth)}
   ></canvas>
+}
+
+fn weave(cloth: Sample) {
+  @is_open = false
+  studio.weave_sample(cloth)
+}
+
+fn put_on_frame(cloth: Sample) {
+  @is_open = false
+  studio.put_on_frame(cloth)
 }
 
 fn rename(id: Str, name: Str) {

@@ -2,6 +2,7 @@
 import ./craft/dye { Dye }
 import ./craft/loom
 import ./craft/patterns { Pattern }
+import ./craft/sample { Sample }
 import ./craft/skein { Spot }
 import ./workshop/opening
 import ./workshop/teacher { Teacher }
@@ -66,6 +67,11 @@ pub fn start_afresh() {
   @at_bench.start_afresh()
 }
 
+pub fn put_on_frame(kept: Sample) {
+  @teacher.stand_back()
+  @at_bench.put_on(kept.picture.dyed())
+}
+
 pub fn undo() {
   @teacher.stand_back()
   @at_bench.undo()
@@ -73,10 +79,21 @@ pub fn undo() {
 
 pub fn weave_skein() {
   @teacher.stand_back()
-  if @at_bench.unwind() is some(weft) { @at_loom.knot_on(weft) }
+  weft = @at_bench.unwind() else return
+  @at_loom.knot_on(weft)
+  show_loom()
 }
 
 // ## At the loom
+
+pub fn weave_sample(kept: Sample) {
+  @teacher.stand_back()
+  @at_loom.knot_on(kept.weft(), width: kept.width)
+  show_loom()
+}
+
+// On a phone, it may have been scrolled out of sight.
+fn show_loom() { Window.scroll_into_view("loom") }
 
 // A width beyond the loom's is taken as the nearest that it has.
 pub fn set_width(ends: Int) {

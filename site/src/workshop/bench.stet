@@ -23,15 +23,15 @@ pub type Bench {
   open_step: Step = :alone,
 }
   // Short of going back to another skein, nothing changes the shade of a spot that's tied.
-  claim every method except [undo, start_afresh] {
+  claim every method except [undo, start_afresh, put_on] {
     every spot in 0..skein.spot_count {
       if (old @work).ties[spot] { @work.shades[spot] == (old @work).shades[spot] }
     }
   }
 
   // Only a dip dyes anything, and no tie can slip while the skein is in the vat.
-  claim every method except [dip, undo, start_afresh] { @work.shades == (old @work).shades }
-  claim every method except [undo, start_afresh] {
+  claim every method except [dip, undo, start_afresh, put_on] { @work.shades == (old @work).shades }
+  claim every method except [undo, start_afresh, put_on] {
     if old @is_dipping() { @work == old @work }
   }
 
@@ -44,7 +44,7 @@ pub fn Bench.new(take work: Skein = Skein()) -> Bench {
   Bench { work }
 }
 
-// While the skein is in the vat, it can only be given up, by Undo or for a new one.
+// While the skein is in the vat, it can only be given up, by Undo or for another.
 pub fn Bench.is_dipping(self) -> Bool { @last_dip is some(dip) and dip.seconds < dip_seconds }
 
 pub fn Bench.step(edit self, seconds: F32) {
@@ -125,7 +125,14 @@ pub fn Bench.unwind(edit self) -> Thread? {
 pub fn Bench.start_afresh(edit self, part_of: Step = :alone) {
   claim @work.shades.all(shade => shade == dye.undyed) and not @work.ties.has(true)
 
-  before = replace(edit @work, Skein())
+  @put_on(Skein(), part_of: part_of)
+}
+
+// Puts another skein on the frame, even if this one is in the vat.
+pub fn Bench.put_on(edit self, take other: Skein, part_of: Step = :alone) {
+  claim @work == other and not @is_dipping()
+
+  before = replace(edit @work, other)
   @last_dip = none
   @remember(before, part_of)
 }

@@ -56,6 +56,7 @@ type Move =
   | cut_ties
   | unwind
   | start_afresh
+  | put_on(Dye)
   | undo
 
 // The bench's claims leave Undo out, so this checks that it can't make a skein of its own.
@@ -77,6 +78,11 @@ test "undo brings back the skein as it was before each change, ties and shades a
       :cut_ties => bench.cut_ties()
       :unwind => _ = bench.unwind()
       :start_afresh => bench.start_afresh()
+      :put_on(bath) => {
+        var other = Skein()
+        other.dip(bath)
+        bench.put_on(other)
+      }
       :undo => bench.undo()
     }
 
