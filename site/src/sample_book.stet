@@ -8,6 +8,7 @@ import ./craft/sample { Sample }
 import ./scene/swatch
 import ./shelf
 import ./studio
+import ./tying_plan { TyingPlan }
 import ./workshop/book { Entry, Refusal, most_samples }
 
 const no_storage = "The browser's storage is full or switched off."
@@ -58,6 +59,8 @@ view Book() {
 }
 
 view Card(id: Str, entry: Entry) {
+  var shows_plan = false
+
   <article aria-label="{entry.title()}, {entry.sample.width} ends wide">
     <Swatch cloth={entry.sample}/>
     <input
@@ -71,9 +74,11 @@ view Card(id: Str, entry: Entry) {
     <div class="offers">
       <button on.click={weave(entry.sample)}>"Weave"</button>
       <button on.click={put_on_frame(entry.sample)}>"Put on the frame"</button>
+      <button on.click={@shows_plan = true}>"Tying plan"</button>
       <button on.click={ask_to_remove(id, entry)}>"Remove"</button>
     </div>
   </article>
+  if @shows_plan { <TyingPlan entry={entry} on.close={@shows_plan = false}/> }
 }
 
 // All the swatches are to one scale, at which the widest fills its card.

@@ -76,3 +76,10 @@ pub fn Step.instruction(self) -> Text {
   noun = if @to_tie == 1 { "spot" } else { "spots" }
   "Tie {@to_tie.with_commas()} {noun}, and untie {@to_untie.with_commas()}."
 }
+
+pub fn summary(plan: [Step], width: Int) -> Text {
+  if plan.is_empty() { return "This skein is white, and needs no dyeing. Weave it {width} ends wide." }
+  "Take a white skein through {plan.size.with_noun("bath", "baths")}, cut the ties, and weave it "
+    + "{width} ends wide. Each chart shows the skein as it goes into its bath, with a dot on every "
+    + "tied spot. Columns are numbered along the bottom, and bundles up the side."
+}

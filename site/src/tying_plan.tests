@@ -1,0 +1,127 @@
+import test_tabs { BrowserTab, TestColor, css, open_tab, wait }
+import ./keeping { choose }
+import ./looking { hue, open_page, open_workshop, stroke }
+
+with test_tabs
+
+// The color on a bath's chart, `up` of the way up a spot. All three are counted from 1.
+fn on_chart(tab: BrowserTab, bath: Int, column: Int, bundle: Int, up: F64) -> TestColor {
+  canvas = css(".bath:nth-child({bath}) canvas")
+  scale = tab.bounding_box(canvas).width / 790.0
+  (x, y) = (44.0 + (F64(column) - 0.5) * 12.0, 520.0 - (F64(bundle - 1) + up) * 16.0)
+  tab.color_at(canvas, x * scale, y * scale)
+}
+
+fn is_tied(tab: BrowserTab, bath: Int, column: Int, bundle: Int) -> Bool {
+  on_chart(tab, bath, column, bundle, 0.5) == TestColor { r: 17, g: 17, b: 17, a: 255 }
+}
+
+fn dip(tab: BrowserTab, jar: Str) {
+  tab.click("Dip in {jar}")
+  wait(3s)
+}
+
+test "the stars' plan has three baths, and Escape goes back to the book" {
+  set_time_limit(8m)
+  tab = open_tab("/")
+  tab.click("Keep this cloth")
+  choose(tab, 177, "Tying plan")
+  expect tab.is_visible("Tying plan: Untitled") and tab.has_text(css(".summary"), "177 ends wide")
+  expect tab.texts(css(".bath")) == [
+    "1. Marigold Tie 1,645 spots, and untie 0.",
+    "2. Madder Tie 307 spots, and untie 1,097.",
+    "3. Indigo Tie 513 spots, and untie 172.",
+  ]
+
+  tab.press("escape")
+  expect tab.count(css(".bath")) == 0 and tab.is_focused("Tying plan")
+}
+
+test "a plan goes by the finished shades, and not by the order that they were dyed in" {
+  set_time_limit(8m)
+  tab = open_workshop()
+  tab.click("Fine")
+  tab.type("Fold", "No fold")
+  stroke(tab, 10, 40, 16)
+  dip(tab, "indigo")
+  stroke(tab, 10, 19, 5)
+  dip(tab, "indigo")
+  tab.click("Cut the ties")
+  dip(tab, "marigold")
+  tab.click("Weave it")
+  tab.click("Keep this cloth")
+  choose(tab, 177, "Tying plan")
+  expect tab.texts(css(".bath")) == [
+    "1. Marigold Tie 0 spots, and untie 0.",
+    "2. Indigo Tie 31 spots, and untie 0.",
+    "3. Indigo again Tie 10 spots, and untie 0.",
+  ]
+
+  for (bundle, last) in [(17, 41), (6, 20)] {
+    expect [10, 11, last, last + 1].map(column => is_tied(tab, 3, column, bundle))
+      == [false, true, true, false]
+    expect not is_tied(tab, 3, 11, bundle - 1) and not is_tied(tab, 3, 11, bundle + 1)
+  }
+
+  expect not is_tied(tab, 1, 11, 17) and is_tied(tab, 2, 11, 17) and not is_tied(tab, 2, 11, 6)
+
+  // The colors so far show round the ties.
+  expect [1, 2, 3].map(bath => hue(on_chart(tab, bath, 11, 6, 0.1))) == [:white, :yellow, :green]
+  expect hue(on_chart(tab, 3, 11, 17, 0.1)) == :yellow
+}
+
+test "a white skein needs no dyeing" {
+  set_time_limit(8m)
+  tab = open_tab("/")
+  for control in ["New skein", "Weave it", "Keep this cloth"] { tab.click(control) }
+  choose(tab, 177, "Tying plan")
+  expect tab.has_text(css(".summary"), "needs no dyeing") and tab.count(css(".bath")) == 0
+}
+
+// A slanting line across the only sample's swatch, and what its plan says.
+fn look_at_sample(tab: BrowserTab) -> (List<TestColor>, List<Text>) {
+  tab.click("Sample book")
+  line = List.filled_by(20, k => tab.color_at(css("article canvas"), F64(k) * 9.0, F64(k) * 6.0))
+  tab.click("Tying plan")
+  baths = tab.texts(css(".bath"))
+  tab.click("Back to the book")
+  tab.click("Close")
+  (line, baths)
+}
+
+test "more dyeing on the frame changes neither a sample's swatch nor its plan" {
+  set_time_limit(8m)
+  tab = open_page()
+  tab.click("Wells")
+  wait(22s)
+  for control in ["New skein", "Dip in madder", "Keep this cloth"] { tab.click(control) }
+  (line, baths) = look_at_sample(tab)
+  expect line.map(hue).has(:blue) and line.map(hue).has(:white)
+  expect baths
+    == ["1. Indigo Tie 370 spots, and untie 0.", "2. Indigo again Tie 141 spots, and untie 0."]
+
+  wait(3s)
+  choose(tab, 177, "Put on the frame")
+  dip(tab, "walnut")
+  tab.click("Weave it")
+  expect look_at_sample(tab) == (line, baths)
+}
+
+test "the book and a plan fit a phone, even with a long name" {
+  set_time_limit(8m)
+  tab = open_tab("/")
+  tab.type("Width", "237")
+  tab.click("Keep this cloth")
+  wait(6s)
+  tab.click("Sample book")
+  tab.paste("Name", "W".repeat(80))
+  for width in [390, 320] {
+    tab.resize(width, 800)
+    for control in ["Tying plan", "Remove"] {
+      tab.click(control)
+      expect not tab.overflows_horizontally(css("html, dialog, article"))
+      expect tab.bounding_boxes(css("dialog")).all(box => 0.0 <= box.x <= F64(width) - box.width)
+      tab.press("escape")
+    }
+  }
+}
