@@ -1,8 +1,10 @@
 // The sheet that shows how to make a sample from white thread.
 import browser
 import widgets/dialog
+import widgets/toasts
 import ./craft/plan { Step }
 import ./scene/chart
+import ./scene/printout
 import ./workshop/book { Entry }
 
 pub view TyingPlan(entry: Entry, on.close) {
@@ -10,7 +12,8 @@ pub view TyingPlan(entry: Entry, on.close) {
 
   <dialog.Dialog class="wide-sheet" aria-labelledby="plan-title" on.close={on.close()}>
     <header>
-      <h2 id="plan-title" tabindex="-1" autofocus>"Tying plan: {entry.title()}"</h2>
+      <h2 id="plan-title" tabindex="-1" autofocus>{heading(entry)}</h2>
+      <button class="primary" on.click={await download(entry, @steps)}>"Download"</button>
       <button on.click={on.close()}>"Back to the book"</button>
     </header>
     <p class="summary">{plan.summary(@steps, entry.sample.width)}</p>
@@ -32,4 +35,18 @@ view Bath(number: Int, step: Step) {
       on.mount={if element.get_context("2d") is some(pen) { chart.paint(pen, step.chart) }}
     ></canvas>
   </section>
+}
+
+fn heading(entry: Entry) -> Text { "Tying plan: {entry.title()}" }
+
+fn download(entry: Entry, steps: [Step]) {
+  canvas = document.create_element("canvas")
+  printout.paint(canvas, heading(entry), plan.summary(steps, entry.sample.width), steps)
+
+  // A device may refuse a file whose name is too long.
+  name = "Tying plan for {entry.title().first_bytes(120)} at {entry.sample.width}.png"
+  match await canvas.blob("image/png") {
+    some(picture) => Files.download(File([picture], name, type: "image/png"))
+    none => toasts.show("The browser couldn't make the picture.", kind: :warning)
+  }
 }

@@ -1,6 +1,10 @@
-import test_tabs { BrowserTab, TestColor, css, open_tab, wait }
+import test_tabs { BrowserTab, TestColor, becomes_true, css, open_tab, wait }
+import ./craft/dye { Dye }
+import ./craft/patterns { Pattern }
 import ./keeping { choose }
 import ./looking { hue, open_page, open_workshop, stroke }
+import ./png_reading { Png }
+import ./scene/colors
 
 with test_tabs
 
@@ -13,7 +17,23 @@ fn on_chart(tab: BrowserTab, bath: Int, column: Int, bundle: Int, up: F64) -> Te
 }
 
 fn is_tied(tab: BrowserTab, bath: Int, column: Int, bundle: Int) -> Bool {
-  on_chart(tab, bath, column, bundle, 0.5) == TestColor { r: 17, g: 17, b: 17, a: 255 }
+  on_chart(tab, bath, column, bundle, 0.5) == ink
+}
+
+const ink = TestColor { r: 17, g: 17, b: 17, a: 255 }
+
+fn downloaded(tab: BrowserTab) -> Png {
+  count = tab.downloads().size
+  tab.click("Download")
+  expect becomes_true(10s, () => tab.downloads().size == count + 1)
+  Png.read(tab.downloads()[count].body)
+}
+
+// The color `down` pixels below a spot's top. The charts are two abreast, and are found from the
+// bottom, since the heading's height depends on the font. `bath` is counted from 0.
+fn on_paper(paper: Png, baths: Int, bath: Int, spot: Int, down: Int) -> TestColor {
+  bottom = paper.height - ((baths - 1) / 2 - bath / 2) * 684 - 84
+  paper.color_at(98 + bath % 2 * 838 + spot % 61 * 12, bottom - (spot / 61 + 1) * 16 + down)
 }
 
 fn dip(tab: BrowserTab, jar: Str) {
@@ -68,6 +88,45 @@ test "a plan goes by the finished shades, and not by the order that they were dy
   // The colors so far show round the ties.
   expect [1, 2, 3].map(bath => hue(on_chart(tab, bath, 11, 6, 0.1))) == [:white, :yellow, :green]
   expect hue(on_chart(tab, 3, 11, 17, 0.1)) == :yellow
+
+  paper = downloaded(tab)
+  expect List.filled_by(1952, spot => spot).filter(spot => on_paper(paper, 3, 2, spot, 8) == ink)
+    == List.filled_by(10, k => 5 * 61 + 10 + k) + List.filled_by(31, k => 16 * 61 + 10 + k)
+}
+
+fn expect_charts(paper: Png, pattern: Pattern, baths: [Dye]) {
+  expect paper.color_at(0, 0) == TestColor { r: 255, g: 255, b: 255, a: 255 }
+  for spot, wanted in pattern.picture(0).shades {
+    var shade = dye.undyed
+    for at, bath in baths {
+      (seen, color) = (on_paper(paper, baths.size, at, spot, 14), colors.of_shade(shade).to_srgb())
+      for (byte, share) in [(seen.r, color.r), (seen.g, color.g), (seen.b, color.b)] {
+        expect (F32(byte) - share * 255.0).abs() < 1.0
+      }
+
+      if on_paper(paper, baths.size, at, spot, 8) != ink { shade = dye.dipped(shade, bath) }
+    }
+
+    expect shade == wanted
+  }
+}
+
+test "the stars and the fish can be dyed from their downloads, which show the colors on the way" {
+  set_time_limit(8m)
+  tab = open_page()
+  tab.click("Wider")
+  tab.click("Keep this cloth")
+  tab.click("Fish")
+  wait(22s)
+  tab.click("Keep this cloth")
+  choose(tab, 178, "Tying plan")
+  expect_charts(downloaded(tab), :stars, [:marigold, :madder, :indigo])
+  expect tab.downloads()[0].name == "Tying plan for Untitled at 178.png"
+  for control in ["Back to the book", "Close"] { tab.click(control) }
+
+  choose(tab, 177, "Tying plan")
+  expect tab.texts(css(".bath")).last() == "4. Indigo again Tie 146 spots, and untie 0."
+  expect_charts(downloaded(tab), :fish, [:marigold, :madder, :indigo, :indigo])
 }
 
 test "a white skein needs no dyeing" {
@@ -76,6 +135,7 @@ test "a white skein needs no dyeing" {
   for control in ["New skein", "Weave it", "Keep this cloth"] { tab.click(control) }
   choose(tab, 177, "Tying plan")
   expect tab.has_text(css(".summary"), "needs no dyeing") and tab.count(css(".bath")) == 0
+  expect downloaded(tab).height < chart.height
 }
 
 // A slanting line across the only sample's swatch, and what its plan says.
