@@ -1,9 +1,11 @@
 // The page's state, and everything that can be done to it.
+import storage
 import ./craft/dye { Dye }
 import ./craft/loom
 import ./craft/patterns { Pattern }
 import ./craft/sample { Sample }
-import ./craft/skein { Spot }
+import ./craft/skein { Skein, Spot }
+import ./workshop/bench { Bench }
 import ./workshop/opening
 import ./workshop/teacher { Teacher }
 import ./workshop/weaver { Pace }
@@ -11,6 +13,9 @@ import ./workshop/weaver { Pace }
 pub var at_loom = opening.at_loom()
 pub var at_bench = opening.at_bench()
 pub var teacher = Teacher(u32.wrap(Random.below(1_000_000)))
+
+// The skein as the student last left it.
+live unfinished = storage.slot("skein", Skein())
 
 pub fn step(seconds: F32) {
   @at_bench.step(seconds)
@@ -20,9 +25,11 @@ pub fn step(seconds: F32) {
 
 // Someone who has asked for less motion finds the workshop at rest.
 task open_up {
+  has_own_work = @unfinished.value != Skein()
+  if has_own_work { @at_bench = Bench(@unfinished.value) }
   if Window.matches_media("(prefers-reduced-motion: reduce)") {
     @at_loom.is_paused = true
-  } else {
+  } else if not has_own_work {
     @teacher.demonstrate(@at_loom)
   }
 }
@@ -42,6 +49,13 @@ pub fn set_demonstrating(is_wanted: Bool) {
 // ## At the bench
 // The teacher stands back as soon as the student touches anything here.
 
+// A touch that changes nothing saves nothing, since the skein may be the teacher's.
+fn save_if_changed(before: Skein) {
+  if @at_bench.work != before { save_skein() }
+}
+
+fn save_skein() { @unfinished.set(@at_bench.work) }
+
 pub fn begin_stroke() {
   @teacher.stand_back()
   @at_bench.begin_step()
@@ -49,36 +63,46 @@ pub fn begin_stroke() {
 
 pub fn set_ties(spots: [Spot], is_tied: Bool) {
   @teacher.stand_back()
+  before = copy @at_bench.work
   @at_bench.set_ties(spots, is_tied)
+  save_if_changed(before)
 }
 
 pub fn dip(bath: Dye) {
   @teacher.stand_back()
+  before = copy @at_bench.work
   @at_bench.dip(bath)
+  save_if_changed(before)
 }
 
 pub fn cut_ties() {
   @teacher.stand_back()
+  before = copy @at_bench.work
   @at_bench.cut_ties()
+  save_if_changed(before)
 }
 
 pub fn start_afresh() {
   @teacher.stand_back()
   @at_bench.start_afresh()
+  save_skein()
 }
 
 pub fn put_on_frame(kept: Sample) {
   @teacher.stand_back()
   @at_bench.put_on(kept.picture.dyed())
+  save_skein()
 }
 
 pub fn undo() {
   @teacher.stand_back()
+  before = copy @at_bench.work
   @at_bench.undo()
+  save_if_changed(before)
 }
 
 pub fn weave_skein() {
-  @teacher.stand_back()
+  cut_ties()
   weft = @at_bench.unwind() else return
   @at_loom.knot_on(weft)
   show_loom()

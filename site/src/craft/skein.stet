@@ -1,6 +1,7 @@
 // The thread while it's stretched on the tying frame. It's wound back and forth between two posts,
 // and neighboring passes are gathered into bundles. A spot is as much of a bundle as one tie
 // covers.
+import json { Json }
 import ./dye { Dye, Shade }
 
 // The first and last columns are where the thread turns round the posts.
@@ -23,6 +24,7 @@ pub fn spot_at(column: Column, bundle: Bundle) -> Spot {
 // Other modules can't write the shades, so a dip is the only way to change one.
 pub type Skein { pub readonly shades: List<Shade>, pub readonly ties: List<Bool> }
   where shades.size == spot_count and ties.size == spot_count
+pub Skein is Json
 
 pub fn Skein.new() -> Skein {
   claim result.shades.all(shade => shade == dye.undyed) and not result.ties.has(true)
