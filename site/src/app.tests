@@ -94,6 +94,32 @@ test "the glass magnifies the cloth under the pointer, and shows the bolt's from
   expect List.filled_by(6, k => on_loom(tab, 235.0, 110.0 + F64(k) * 9.0)).has(:blue)
 }
 
+// How many times a line across the loom goes from the dark wall on to a thread.
+fn threads_between(tab: BrowserTab, left: F64, right: F64, y: F64) -> Int {
+  reds = List.filled_by(80, k => color_on_loom(tab, left + (right - left) * F64(k) / 79.0, y).r)
+  bar = (reds.min() else panic("there are 80")) + 25
+  List.filled_by(79, k => reds[k] <= bar < reds[k + 1]).count(is_edge => is_edge)
+}
+
+test "beyond the cloth's edge, the glass shows the bare warp" {
+  set_time_limit(8m)
+  tab = open_workshop()
+  tab.click("Pause")
+
+  // Eight ends are magnified to 28, where the loom itself would show 14 threads.
+  point_on_loom(tab, 190.0, 146.0)
+  draw(tab)
+  expect threads_between(tab, 176.0, 204.0, 146.0) == 8
+
+  // Beside the bolt, 16 ends of the glass have 20 of the warp, and every other one is drawn.
+  (hanging, loom) = (tab.bounding_box(css("#bolt")), tab.bounding_box(css("#loom")))
+  tab.point_at(css("#bolt"), hanging.width * 230.0 / 277.0, 90.0)
+  draw(tab)
+  end = loom.width / 310.0
+  center = (hanging.x - loom.x) / end - 48.0 - 38.0
+  expect threads_between(tab, center - 8.0, center + 8.0, 90.0 / end) == 10
+}
+
 test "on a phone, the bench is below the loom, and a finger ties the skein" {
   set_time_limit(8m)
   tab = open_workshop(390, 800)

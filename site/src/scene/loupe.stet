@@ -37,7 +37,7 @@ pub fn Loupe.over(peek: Peek, loom: Stage, hanging: Stage, progress: F32) -> Lou
   }
 }
 
-pub fn Loupe.draw(self, edit pass: g.RenderPass, place: Stage, map: ClothMap) {
+pub fn Loupe.draw(self, edit pass: g.RenderPass, place: Stage, map: ClothMap, wall: g.Texture) {
   pass.camera = place.camera
   ring = map.ring()
   pass.draw_quads(
@@ -50,7 +50,13 @@ pub fn Loupe.draw(self, edit pass: g.RenderPass, place: Stage, map: ClothMap) {
       seen = offset * (1.0 + (distance / radius).powi(6) * 0.12) / glass.power
       age = glass.age + seen.y / row_height
       weft = weave.color_at(map, ring, glass.x + seen.x, age, place.pixel / glass.power)
-      view = s.srgb(0x1b1a1c).mix(weft.rgb(), weft.a * s.step(1.0, age))
+
+      // The glass parts every end on the loom, but it's too weak for that beside the bolt.
+      at = vec2(glass.x + seen.x, age * row_height)
+      warp = weave.bare_warp(at, if glass.power > 1.0 { 1.0 } else { 2.0 }, place.pixel / glass.power)
+      on_wall = (pixel.position_2d() - place.camera.top_left) / place.camera.size
+      behind = pixel.sample(wall, on_wall).rgb().mix(warp.rgb(), if 0.0 <= at.x <= web.full_width { warp.a } else { 0.0 })
+      view = behind.mix(weft.rgb(), weft.a * s.step(1.0, age))
         * (1.05 - smoothstep(radius - 7.0, radius, distance) * 0.45)
 
       bead = s.sin(s.saturate((distance - radius) / rim) * math.pi)

@@ -50,7 +50,7 @@ pub fn Scene.draw(
     winding.draw(edit pass, bench_stage, loom_stage, at_loom)
     if hover.peek is some(peek)
         and Loupe.over(peek, loom_stage, bolt_stage, at_loom.progress) is some(glass) {
-      glass.draw(edit pass, loom_stage, @map)
+      glass.draw(edit pass, loom_stage, @map, wall)
     }
   })
 }

@@ -8,7 +8,16 @@ import ./stage { coverage }
 // In ends. With three rows to a bundle, this makes a spot 3 wide and 4 high.
 pub const row_height: F32 = 4.0 / 3.0
 
-pub const warp_color: Rgb = srgb(0x8a7258)
+const warp_color: Rgb = srgb(0x8a7258)
+
+// The warp where nothing is woven, drawn with a thread for every `spacing` ends.
+pub fn bare_warp(at: shading.Vec2, spacing: F32, pixel: F32) -> Rgba {
+  end = floor(at.x / spacing)
+  wander = (noise(vec2(end * 3.0, at.y * 0.02)) - 0.5) * 0.2
+  off_center = (fract(at.x / spacing) - 0.5 + wander).abs()
+  shine = 0.5 + noise(vec2(end * 5.0, at.y * 0.015)) * 0.8
+  (warp_color * shine).with_alpha(coverage((off_center - 0.15) * spacing, pixel))
+}
 
 // `pixel` is how many ends a pixel covers.
 pub fn color_at(map: ClothMap, ring: Ring, x: F32, age: F32, pixel: F32) -> Rgba {

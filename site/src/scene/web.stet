@@ -5,7 +5,7 @@ import graphics as g
 import shading as s { Quad, noise, smoothstep, vec2 }
 import ../craft/loom
 import ./cloth_map { ClothMap }
-import ./stage { Stage, coverage }
+import ./stage { Stage }
 import ./weave { row_height }
 
 pub const top: F32 = 16.0
@@ -40,11 +40,8 @@ pub fn draw_warp(edit pass: g.RenderPass, place: Stage) {
     (pixel, _) => {
       at = pixel.position_2d()
       if not (0.0 <= at.x <= full_width) { return none }
-      end = s.floor(at.x / 2.0)
-      wander = (noise(vec2(end * 3.0, at.y * 0.02)) - 0.5) * 0.4
-      off_center = (s.modulo(at.x, 2.0) - 1.0 + wander).abs()
-      shine = (0.5 + noise(vec2(end * 5.0, at.y * 0.015)) * 0.8) * light_on_roller(at.y - roller)
-      (weave.warp_color * shine).with_alpha(coverage(off_center - 0.3, place.pixel) * 0.7)
+      warp = weave.bare_warp(at, 2.0, place.pixel)
+      (warp.rgb() * light_on_roller(at.y - roller)).with_alpha(warp.a * 0.7)
     },
   )
 }
