@@ -68,6 +68,16 @@ pub view Help() {
         "colors line up every two rows, and at a blue one every four or six, as a plaid."
       </p>
       <p>
+        "“Keep this cloth” saves the loom's thread and its width in your sample book, which holds 24 "
+        "in this browser. There you can name a sample, weave it again, put it on the frame for more "
+        "dyeing, or remove it. Its tying plan shows how to make it from white thread, bath by bath, "
+        "and you can download that to print."
+      </p>
+      <p>
+        "The skein on the frame is saved whenever you change it yourself, and is there when you come "
+        "back. The teacher's work isn't saved."
+      </p>
+      <p>
         "Without a pointer, Tab to the skein, aim with the arrows, and hold Space to tie. On the loom "
         "or the bolt, the arrows move the glass."
       </p>

@@ -30,3 +30,11 @@ test "the sheet explains the craft and lists the keys" {
   tab.click("Back to the loom")
   expect not tab.is_visible("One end wider")
 }
+
+test "the sheet explains the sample book, and what's saved" {
+  tab = open_tab("/")
+  tab.press("?")
+  for words in ["“Keep this cloth” saves", "tying plan", "saved whenever you change it yourself"] {
+    expect tab.has_text(css("dialog"), words)
+  }
+}

@@ -95,3 +95,26 @@ test "Tab comes to each thing that the scene draws, and brings up each tip" {
   expect things == tab.count(css("main div:empty:not(.toasts)"))
   expect tips == tab.count(css(tipped))
 }
+
+test "the keys keep a cloth, and reach all that the book offers" {
+  set_time_limit(8m)
+  tab = open_tab("/")
+  tab.press("]")
+  tab.focus("Ease the turns")
+  press_all(tab, "tab enter ] tab enter")
+  wait(6s)
+
+  // After Close come the name and then the four buttons.
+  press_all(tab, "tab tab end 1 tab tab tab enter tab enter")
+  expect test_tabs.becomes_true(10s, () => tab.downloads().size == 1)
+  expect tab.downloads()[0].name == "Tying plan for Untitled1 at 178.png"
+  press_all(tab, "escape shift+tab shift+tab enter")
+  expect tab.value("Width") == "178" and tab.is_focused("Sample book") and tab.is_disabled("Undo")
+
+  press_all(tab, "2 enter tab tab tab tab enter")
+  expect tab.is_enabled("Weave it") and tab.is_enabled("Undo")
+  press_all(tab, "enter tab tab tab tab tab tab enter tab enter")
+  expect tab.has_text(css("dialog"), "There are none yet.")
+  tab.press("escape")
+  expect tab.is_focused("Sample book")
+}
