@@ -78,12 +78,15 @@ view Card(id: Str, entry: Entry) {
       <button on.click={ask_to_remove(id, entry)}>"Remove"</button>
     </div>
   </article>
-  if @shows_plan { <TyingPlan entry={entry} on.close={@shows_plan = false}/> }
+  if @shows_plan {
+    <TyingPlan entry={entry} on.close={@shows_plan = false}/>
+  }
 }
 
 // All the swatches are to one scale, at which the widest fills its card.
 view Swatch(cloth: Sample) {
   share = F64(swatch.canvas_width(cloth.width)) / F64(swatch.canvas_width(loom.widest))
+
   <canvas
     role="img"
     aria-label="The first {sample.swatch_rows} rows of the cloth"

@@ -24,6 +24,7 @@ pub fn spot_at(column: Column, bundle: Bundle) -> Spot {
 // Other modules can't write the shades, so a dip is the only way to change one.
 pub type Skein { pub readonly shades: List<Shade>, pub readonly ties: List<Bool> }
   where shades.size == spot_count and ties.size == spot_count
+
 pub Skein is Json
 
 pub fn Skein.new() -> Skein {

@@ -76,6 +76,8 @@ fn paint_numbers(pen: CanvasRenderingContext2D) {
   for number in 1..=columns {
     if number != 1 and number % 5 != 0 { continue }
     pen.fill_text("{number}", middle_of_column(number - 1), bottom + 18)
-    if number <= bundles { pen.fill_text("{number}", left / 2, middle_of_bundle(number - 1)) }
+    if number <= bundles {
+      pen.fill_text("{number}", left / 2, middle_of_bundle(number - 1))
+    }
   }
 }

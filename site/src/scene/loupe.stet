@@ -53,9 +53,12 @@ pub fn Loupe.draw(self, edit pass: g.RenderPass, place: Stage, map: ClothMap, wa
 
       // The glass parts every end on the loom, but it's too weak for that beside the bolt.
       at = vec2(glass.x + seen.x, age * row_height)
-      warp = weave.bare_warp(at, if glass.power > 1.0 { 1.0 } else { 2.0 }, place.pixel / glass.power)
+      warp =
+        weave.bare_warp(at, if glass.power > 1.0 { 1.0 } else { 2.0 }, place.pixel / glass.power)
       on_wall = (pixel.position_2d() - place.camera.top_left) / place.camera.size
-      behind = pixel.sample(wall, on_wall).rgb().mix(warp.rgb(), if 0.0 <= at.x <= web.full_width { warp.a } else { 0.0 })
+      behind = pixel.sample(wall, on_wall)
+        .rgb()
+        .mix(warp.rgb(), if 0.0 <= at.x <= web.full_width { warp.a } else { 0.0 })
       view = behind.mix(weft.rgb(), weft.a * s.step(1.0, age))
         * (1.05 - smoothstep(radius - 7.0, radius, distance) * 0.45)
 
