@@ -11,7 +11,12 @@ import ./loom_panel { LoomPanel }
 import ./magnifier
 import ./pattern_book { Caption, PatternBook }
 import ./scene/scene { Scene }
+import ./shelf
 import ./studio
+
+// A sample never changes or leaves the book, unless the student renames it or agrees to remove it.
+claim never uses Storage.set except [shelf.keep, shelf.rename, shelf.remove, studio.save_skein]
+claim before shelf.remove(_) { dialog.confirm returned true }
 
 // A hidden tab gets no frames, so the gap between two is limited.
 const longest_step = 0.25

@@ -31,6 +31,11 @@ fn read_all() -> Map<Text, Entry> {
 fn read_entry(key: Str) -> Entry? { json.try_decode<Entry>(try Storage.get(area, key)) }
 
 pub fn keep(wanted: Sample) {
+  // It writes only where nothing is saved, and succeeds only if the browser took it.
+  claim Storage.set never called
+  claim before Storage.set_if_unchanged(_, _, saved, _) { saved is none }
+  claim if succeeds { Storage.set_if_unchanged returned true }
+
   // This tab may not have heard of what another has kept.
   refresh()
   entry = book.next_entry(@entries.values(), wanted)
@@ -43,6 +48,15 @@ pub fn keep(wanted: Sample) {
 
 // Returns false if the browser won't save it. A sample that another tab has removed stays removed.
 pub fn rename(key: Str, name: Str) -> Bool {
+  // It changes nothing but that sample's name.
+  claim Storage.set never called
+  claim before Storage.set_if_unchanged(_, written, saved, text) {
+    written == key
+      and saved is some(was)
+      and json.try_decode<Entry>(was) is some(entry)
+      and json.spells(text, Entry { ..entry, name })
+  }
+
   var is_saved = true
   if Storage.get(area, key) is some(text) and json.try_decode<Entry>(text) is some(entry) {
     is_saved = Storage.set_if_unchanged(area, key, text, json.encode(Entry { ..entry, name }))
@@ -54,6 +68,8 @@ pub fn rename(key: Str, name: Str) -> Bool {
 
 // Returns false if the browser won't remove it.
 pub fn remove(key: Str) -> Bool {
+  claim before Storage.set(_, removed, _) { removed == key }
+
   is_removed = Storage.set(area, key, none)
   refresh()
   is_removed

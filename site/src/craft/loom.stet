@@ -48,6 +48,30 @@ pub spec fn Loom.goes_on_from(self, earlier: Loom) -> Bool {
       == read_back(earlier.all_rows()) + stretch(@weft, earlier.used, @used - earlier.used)
 }
 
+// Whether this is the row of that number, for a thread that's woven from its start and from the
+// left edge, at one width and with turns of 3.
+pub spec fn is_plain_row(row: Row, weft: Thread, width: Int, number: Int) -> Bool {
+  opaque
+  start = number * (width + 3)
+  across = stretch(weft, start, width)
+  row.heading == (if number % 2 == 0 { Heading.rightward } else { Heading.leftward })
+    and row.cells == (if number % 2 == 0 { across } else { across.reversed() })
+    and row.turn == stretch(weft, start + width, 3)
+}
+
+// This thread has gone into just so many rows, and they're all plain ones of the chosen width.
+pub spec fn Loom.has_woven_plainly(self, count: Int) -> Bool {
+  first = @all_rows().size - count
+  0 <= count
+    and 0 <= first
+    and @used == count * (@width + 3)
+    and @next_width() == @width
+    and (@next_heading() == :rightward) == (count % 2 == 0)
+    and every number in 0..count {
+      is_plain_row(@all_rows()[first + number], @weft, @width, number)
+    }
+}
+
 pub fn Loom.next_heading(self) -> Heading {
   if @rows.last()?.heading == :rightward { :leftward } else { :rightward }
 }
@@ -71,6 +95,9 @@ pub fn Loom.weave_row(edit self, turn: Turn) {
   claim @rows[@rows.size - 1].cells.size == old @next_width()
   claim @weft == old @weft and @width == old @width and @cut_count == old @cut_count
   claim @has_rows_of(old self) and @goes_on_from(old self)
+  claim every count: Int {
+    if turn == 3 and (old self).has_woven_plainly(count) { @has_woven_plainly(count + 1) }
+  }
 
   (heading, width) = (@next_heading(), @next_width())
   across = @unreel(@used, width)

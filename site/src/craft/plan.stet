@@ -17,7 +17,15 @@ pub fn steps(picture: Picture) -> List<Step> {
   claim every spot in 0..spot_count { shade_after(result.last(), spot) == picture.shades[spot] }
 
   var work = Skein(), plan = List<Step>()
-  for bath in picture.baths() {
+  baths = picture.baths()
+  for at, bath in baths {
+    invariant picture.is_dyed_by(work, baths[..at])
+    invariant every done, step in plan { follows(step, plan[..done].last()) }
+    invariant every spot in 0..spot_count {
+      work.shades[spot] == shade_after(plan.last(), spot)
+        and work.ties[spot] == was_tied(plan.last(), spot)
+    }
+
     before = copy work
     picture.tie_for(edit work, bath)
     plan.push(Step {
@@ -34,6 +42,9 @@ pub fn steps(picture: Picture) -> List<Step> {
 }
 
 fn count_tied(work: Skein, but_not: Skein) -> Int {
+  claim result
+    == range_list(0, spot_count).count(spot => work.ties[spot] and not but_not.ties[spot])
+
   var count = 0
   for spot in 0..spot_count {
     if work.ties[spot] and not but_not.ties[spot] { count += 1 }
@@ -78,7 +89,10 @@ pub fn Step.instruction(self) -> Text {
 }
 
 pub fn summary(plan: [Step], width: Int) -> Text {
-  if plan.is_empty() { return "This skein is white, and needs no dyeing. Weave it {width} ends wide." }
+  if plan.is_empty() {
+    return "This skein is white, and needs no dyeing. Weave it {width} ends wide."
+  }
+
   "Take a white skein through {plan.size.with_noun("bath", "baths")}, cut the ties, and weave it "
     + "{width} ends wide. Each chart shows the skein as it goes into its bath, with a dot on every "
     + "tied spot. Columns are numbered along the bottom, and bundles up the side."

@@ -9,7 +9,9 @@ pub const untitled = "Untitled"
 pub data Entry { number: Int, name: Text, sample: Sample }
 pub Entry is Json { is_saved = true }
 
-pub fn Entry.title(self) -> Text { if @name.is_blank() { untitled } else { @name } }
+pub fn Entry.title(self) -> Text {
+  if @name.is_blank() { untitled } else { @name }
+}
 
 pub type Refusal = already_kept | full | not_saved
 
@@ -21,7 +23,9 @@ pub fn next_entry(entries: [Entry], wanted: Sample) -> Entry {
 
   claim succeeds == (not is_kept and entries.size < 24)
   claim if succeeds { result.sample == wanted and result.name == "Untitled" }
-  claim if succeeds { every entry in entries { entry.number < result.number } }
+  claim if succeeds {
+    every entry in entries { entry.number < result.number }
+  }
 
   if entries.any(entry => entry.sample == wanted) { fail Refusal.already_kept }
   if entries.size >= most_samples { fail Refusal.full }

@@ -3,6 +3,7 @@ import ../craft/cloth { Row, read_back }
 import ../craft/easing
 import ../craft/loom { Loom, Turn, Width, stretch }
 import ../craft/repeats { Mark, stands_out }
+import ../craft/sample { Sample }
 import ../craft/thread { Thread }
 
 // Older rows than these are cut off.
@@ -68,6 +69,7 @@ pub fn Weaver.knot_on(edit self, take weft: Thread, width: Width = thread.frame_
   claim @loom.row_count() == old @loom.row_count() + if is_away { 2 } else { 1 }
   claim @loom.weft == weft and @loom.width == width and @loom.used == width + thread.turn_length
   claim easing.is_in_line(@loom) and (width != thread.frame_width or easing.is_on_picture(@loom))
+  claim @loom.has_woven_plainly(1)
 
   if @loom.next_heading() == :leftward { @throw_shuttle() }
   @peaks = repeats.find_peaks(weft)
@@ -107,6 +109,7 @@ pub fn Weaver.step(edit self, seconds: F32) {
   }
 
   claim @eases == old @eases
+  claim @stays_plain(old @loom)
 
   // The loom weaves just when it's running, and the last row has been laid.
   spec is_due = old (not @is_paused and @progress + seconds * @pace.rows_a_second >= 1.0)
@@ -119,6 +122,7 @@ pub fn Weaver.step(edit self, seconds: F32) {
   spec reached = @progress
   while @progress >= 1.0 {
     invariant @loom.has_rows_of(old @loom) and @loom.goes_on_from(old @loom)
+    invariant @stays_plain(old @loom)
     invariant if @loom.row_count() == old @loom.row_count() {
       identical(@progress, reached)
     } else {
@@ -140,10 +144,13 @@ fn Weaver.throw_shuttle(edit self) {
     easing.rows_left(@loom) <= max(easing.rows_left(old @loom) - 1, 0)
   }
 
+  claim @stays_plain(old @loom)
+
   spec before = @loom
   @loom.weave_row(@turn_for(@loom))
   @loom.keep_newest(rows_kept)
-  proof if old @is_bringing_into_line() and before.next_width() == before.width {
+  proof if old @turn_for(@loom) == easing.next_turn(before)
+      and before.next_width() == before.width {
     easing.eased_row_comes_nearer(before, @loom)
   }
 }
@@ -152,6 +159,16 @@ fn Weaver.throw_shuttle(edit self) {
 fn Weaver.turn_for(self, weaving: Loom) -> Turn {
   is_marked = @marks.any(mark => mark.width == weaving.next_width())
   if @eases and is_marked { easing.next_turn(weaving) } else { thread.turn_length }
+}
+
+// A thread that starts in line stays in line, so easing never changes its turns.
+spec fn Weaver.stays_plain(self, earlier: Loom) -> Bool {
+  every count: Int {
+    if easing.rows_left(earlier) == 0 and earlier.has_woven_plainly(count) {
+      easing.rows_left(@loom) == 0
+        and @loom.has_woven_plainly(count + @loom.all_rows().size - earlier.all_rows().size)
+    }
+  }
 }
 
 spec fn Weaver.is_bringing_into_line(self) -> Bool {
@@ -176,4 +193,24 @@ pub fn picture_comes_back(take at_loom: Weaver, frames: [F32]) -> Bool {
   }
 
   at_loom.loom.row_count() < start + 28 or easing.is_on_picture(at_loom.loom)
+}
+
+// A sample's thread gives exactly its swatch, whatever was woven before and whether or not the
+// turns are eased. This too is only here to be proved.
+pub fn weaves_its_swatch(take at_loom: Weaver, kept: Sample, frames: [F32]) -> ProofOnly<Bool> {
+  claim result
+
+  swatch = kept.swatch()
+  at_loom.knot_on(kept.weft(), width: kept.width)
+  first = at_loom.loom.row_count() - 1
+  for seconds in frames {
+    invariant at_loom.loom.weft == kept.weft() and at_loom.loom.width == kept.width
+    invariant easing.rows_left(at_loom.loom) == 0
+    invariant at_loom.loom.has_woven_plainly(at_loom.loom.all_rows().size - first)
+
+    at_loom.step(seconds)
+  }
+
+  spec woven = at_loom.loom.all_rows()[first..]
+  proof_only(every number in 0..min(woven.size, 96) { woven[number] == swatch[number] })
 }
