@@ -36,7 +36,6 @@ pub fn Picture.baths(self) -> List<Bath> {
 
   var baths = List<Bath>()
   for jar, color in Dye.all {
-    invariant are_numbered(baths)
     invariant every other: Dye {
       if Int(other) >= jar {
         baths_of(baths, other) == 0

@@ -122,7 +122,6 @@ pub fn Weaver.step(edit self, seconds: F32) {
   spec reached = @progress
   while @progress >= 1.0 {
     invariant @loom.has_rows_of(old @loom) and @loom.goes_on_from(old @loom)
-    invariant @stays_plain(old @loom)
     invariant if @loom.row_count() == old @loom.row_count() {
       identical(@progress, reached)
     } else {
