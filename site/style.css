@@ -46,5 +46,7 @@ dialog.wide-sheet { width: min(1260px, 100% - 1rem); overscroll-behavior: contai
 .wide-sheet > header { display: flex; flex-wrap: wrap; align-items: center; gap: 8px 12px; margin-bottom: 12px; }
 .wide-sheet > header h2 { flex: auto; min-width: 0; margin: 0; overflow-wrap: anywhere; }
 
-/* A notice goes over the title, clear of the buttons under the loom. A dialog's own are at its top. */
-:root:not(:has(dialog[open])) .toasts { --toasts-inset: 0.5rem auto auto 1rem; }
+/* Where a notice would cover the buttons under the loom, it goes over the title. */
+@media (min-width: 480px), (max-height: 699px) {
+  .toasts.over-workshop { --toasts-inset: 0.5rem auto auto 1rem; }
+}

@@ -10,6 +10,7 @@ import ./help { Help }
 import ./loom_panel { LoomPanel }
 import ./magnifier
 import ./pattern_book { Caption, PatternBook }
+import ./sample_book
 import ./scene/scene { Scene }
 import ./shelf
 import ./studio
@@ -81,7 +82,7 @@ view Page() {
       <magnifier.GlassPad over={:bolt}/>
     </div>
     <tooltips.Tooltips/>
-    <toasts.ToastList/>
+    <toasts.ToastList class.over-workshop={not sample_book.is_open}/>
     <dialog.ConfirmDialog/>
     if @has_gpu == false { <p class="alert danger no-gpu">"This page needs WebGPU."</p> }
   </main>

@@ -13,7 +13,7 @@ import ./workshop/book { Entry, Refusal, most_samples }
 
 const no_storage = "The browser's storage is full or switched off."
 
-var is_open = false
+pub var is_open = false
 
 pub view SampleBook() {
   <div class="keeping">

@@ -145,3 +145,20 @@ test "a full book or a full browser refuses a cloth, and loses no sample" {
   tab.click("Keep this cloth")
   expect last_notice(tab).starts_with("Kept") and widths_in_book(tab) == [111] + rest
 }
+
+test "a notice covers no button that's wanted next, and Close stays in view" {
+  set_time_limit(8m)
+  tab = open_tab("/")
+  for at, (width, height) in [(1100, 700), (600, 800), (390, 640), (390, 800)] {
+    tab.resize(width, height)
+    keep_at(tab, 100 + at)
+    notice = tab.bounding_box(css(".toast"))
+    expect not notice.overlaps(tab.bounding_box(css(".keeping")))
+    tab.click("Sample book")
+    tab.scroll_by(css("dialog"), 0.0, 2000.0)
+    close = tab.bounding_box("Close")
+    expect close.y > 0.0 and not close.overlaps(tab.bounding_box(css(".toast")))
+    tab.click("Close")
+    tab.click("Dismiss")
+  }
+}
