@@ -48,7 +48,7 @@ test "the stars' plan has three baths, and Escape goes back to the book" {
   choose(tab, 177, "Tying plan")
   expect tab.is_visible("Tying plan: Untitled") and tab.has_text(css(".summary"), "177 ends wide")
   expect tab.texts(css(".bath")) == [
-    "1. Marigold Tie 1,645 spots, and untie 0.",
+    "1. Marigold Tie 1,645 spots.",
     "2. Madder Tie 307 spots, and untie 1,097.",
     "3. Indigo Tie 513 spots, and untie 172.",
   ]
@@ -72,9 +72,9 @@ test "a plan goes by the finished shades, and not by the order that they were dy
   tab.click("Keep this cloth")
   choose(tab, 177, "Tying plan")
   expect tab.texts(css(".bath")) == [
-    "1. Marigold Tie 0 spots, and untie 0.",
-    "2. Indigo Tie 31 spots, and untie 0.",
-    "3. Indigo again Tie 10 spots, and untie 0.",
+    "1. Marigold Nothing to tie or untie.",
+    "2. Indigo Tie 31 spots.",
+    "3. Indigo again Tie 10 spots.",
   ]
 
   for (bundle, last) in [(17, 41), (6, 20)] {
@@ -125,7 +125,7 @@ test "the stars and the fish can be dyed from their downloads, which show the co
   for control in ["Back to the book", "Close"] { tab.click(control) }
 
   choose(tab, 177, "Tying plan")
-  expect tab.texts(css(".bath")).last() == "4. Indigo again Tie 146 spots, and untie 0."
+  expect tab.texts(css(".bath")).last() == "4. Indigo again Tie 146 spots."
   expect_charts(downloaded(tab), :fish, [:marigold, :madder, :indigo, :indigo])
 }
 
@@ -157,8 +157,7 @@ test "more dyeing on the frame changes neither a sample's swatch nor its plan" {
   for control in ["New skein", "Dip in madder", "Keep this cloth"] { tab.click(control) }
   (line, baths) = look_at_sample(tab)
   expect line.map(hue).has(:blue) and line.map(hue).has(:white)
-  expect baths
-    == ["1. Indigo Tie 370 spots, and untie 0.", "2. Indigo again Tie 141 spots, and untie 0."]
+  expect baths == ["1. Indigo Tie 370 spots.", "2. Indigo again Tie 141 spots."]
 
   wait(3s)
   choose(tab, 177, "Put on the frame")

@@ -84,8 +84,12 @@ pub fn Step.title(self) -> Text {
 }
 
 pub fn Step.instruction(self) -> Text {
-  noun = if @to_tie == 1 { "spot" } else { "spots" }
-  "Tie {@to_tie.with_commas()} {noun}, and untie {@to_untie.with_commas()}."
+  match (@to_tie, @to_untie) {
+    (0, 0) => "Nothing to tie or untie."
+    (_, 0) => "Tie {@to_tie.with_noun("spot")}."
+    (0, _) => "Untie {@to_untie.with_noun("spot")}."
+    else => "Tie {@to_tie.with_noun("spot")}, and untie {@to_untie.with_commas()}."
+  }
 }
 
 pub fn summary(plan: [Step], width: Int) -> Text {
