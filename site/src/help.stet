@@ -70,8 +70,9 @@ pub view Help() {
       <p>
         "“Keep this cloth” saves the loom's thread and its width in your sample book, which holds 24 "
         "in this browser. There you can name a sample, weave it again, put it on the frame for more "
-        "dyeing, or remove it. Its tying plan shows how to make it from white thread, bath by bath, "
-        "and you can download that to print."
+        "dyeing, or remove it. Its tying plan shows how to make it from white thread, and you can "
+        "download that to print. It has a step for each dye, and another wherever the ties change "
+        "between that dye's dips."
       </p>
       <p>
         "The skein on the frame is saved whenever you change it yourself, and is there when you come "

@@ -34,7 +34,12 @@ test "the sheet explains the craft and lists the keys" {
 test "the sheet explains the sample book, and what's saved" {
   tab = open_tab("/")
   tab.press("?")
-  for words in ["“Keep this cloth” saves", "tying plan", "saved whenever you change it yourself"] {
+  for words in [
+    "“Keep this cloth” saves",
+    "tying plan",
+    "a step for each dye",
+    "saved whenever you change it yourself",
+  ] {
     expect tab.has_text(css("dialog"), words)
   }
 }

@@ -1,4 +1,4 @@
 .summary { max-width: 48rem; }
-.baths { display: grid; grid-template-columns: repeat(auto-fill, minmax(min(480px, 100%), 1fr)); gap: 20px; margin-top: 16px; }
-.bath h3, .bath p { margin: 0 0 4px; }
+.steps { display: grid; grid-template-columns: repeat(auto-fill, minmax(min(480px, 100%), 1fr)); gap: 20px; margin-top: 16px; }
+.step h3, .step p { margin: 0 0 4px; }
 canvas { display: block; width: 100%; height: auto; border-radius: 4px; }

@@ -17,21 +17,21 @@ pub view TyingPlan(entry: Entry, on.close) {
       <button on.click={on.close()}>"Back to the book"</button>
     </header>
     <p class="summary">{plan.summary(@steps, entry.sample.width)}</p>
-    <div class="baths">
-      for at, step in @steps key at { <Bath number={at + 1} step={step}/> }
+    <div class="steps">
+      for at, step in @steps key at { <StepCard number={at + 1} step={step}/> }
     </div>
   </dialog.Dialog>
 }
 
-view Bath(number: Int, step: Step) {
-  <section class="bath">
-    <h3>"{number}. {step.title()}"</h3>
+view StepCard(number: Int, step: Step) {
+  <section class="step">
+    <h3>{step.heading(number)}</h3>
     <p>{step.instruction()}</p>
     <canvas
       width={chart.width}
       height={chart.height}
       role="img"
-      aria-label="A chart of the colors and the ties for bath {number}"
+      aria-label="A chart of the colors and the ties for step {number}"
       on.mount={if element.get_context("2d") is some(pen) { chart.paint(pen, step.chart) }}
     ></canvas>
   </section>

@@ -8,16 +8,16 @@ import ./scene/colors
 
 with test_tabs
 
-// The color on a bath's chart, `up` of the way up a spot. All three are counted from 1.
-fn on_chart(tab: BrowserTab, bath: Int, column: Int, bundle: Int, up: F64) -> TestColor {
-  canvas = css(".bath:nth-child({bath}) canvas")
+// The color on a step's chart, `up` of the way up a spot. All three are counted from 1.
+fn on_chart(tab: BrowserTab, step: Int, column: Int, bundle: Int, up: F64) -> TestColor {
+  canvas = css(".step:nth-child({step}) canvas")
   scale = tab.bounding_box(canvas).width / 790.0
   (x, y) = (44.0 + (F64(column) - 0.5) * 12.0, 520.0 - (F64(bundle - 1) + up) * 16.0)
   tab.color_at(canvas, x * scale, y * scale)
 }
 
-fn is_tied(tab: BrowserTab, bath: Int, column: Int, bundle: Int) -> Bool {
-  on_chart(tab, bath, column, bundle, 0.5) == ink
+fn is_tied(tab: BrowserTab, step: Int, column: Int, bundle: Int) -> Bool {
+  on_chart(tab, step, column, bundle, 0.5) == ink
 }
 
 const ink = TestColor { r: 17, g: 17, b: 17, a: 255 }
@@ -30,10 +30,10 @@ fn downloaded(tab: BrowserTab) -> Png {
 }
 
 // The color `down` pixels below a spot's top. The charts are two abreast, and are found from the
-// bottom, since the heading's height depends on the font. `bath` is counted from 0.
-fn on_paper(paper: Png, baths: Int, bath: Int, spot: Int, down: Int) -> TestColor {
-  bottom = paper.height - ((baths - 1) / 2 - bath / 2) * 684 - 84
-  paper.color_at(98 + bath % 2 * 838 + spot % 61 * 12, bottom - (spot / 61 + 1) * 16 + down)
+// bottom, since the heading's height depends on the font. `step` is counted from 0.
+fn on_paper(paper: Png, steps: Int, step: Int, spot: Int, down: Int) -> TestColor {
+  bottom = paper.height - ((steps - 1) / 2 - step / 2) * 684 - 84
+  paper.color_at(98 + step % 2 * 838 + spot % 61 * 12, bottom - (spot / 61 + 1) * 16 + down)
 }
 
 fn dip(tab: BrowserTab, jar: Str) {
@@ -47,14 +47,14 @@ test "the stars' plan has three baths, and Escape goes back to the book" {
   tab.click("Keep this cloth")
   choose(tab, 177, "Tying plan")
   expect tab.is_visible("Tying plan: Untitled") and tab.has_text(css(".summary"), "177 ends wide")
-  expect tab.texts(css(".bath")) == [
+  expect tab.texts(css(".step")) == [
     "1. Marigold Tie 1,645 spots.",
     "2. Madder Tie 307 spots, and untie 1,097.",
     "3. Indigo Tie 513 spots, and untie 172.",
   ]
 
   tab.press("escape")
-  expect tab.count(css(".bath")) == 0 and tab.is_focused("Tying plan")
+  expect tab.count(css(".step")) == 0 and tab.is_focused("Tying plan")
 }
 
 test "a plan goes by the finished shades, and not by the order that they were dyed in" {
@@ -71,10 +71,10 @@ test "a plan goes by the finished shades, and not by the order that they were dy
   tab.click("Weave it")
   tab.click("Keep this cloth")
   choose(tab, 177, "Tying plan")
-  expect tab.texts(css(".bath")) == [
+  expect tab.texts(css(".step")) == [
     "1. Marigold Nothing to tie or untie.",
     "2. Indigo Tie 31 spots.",
-    "3. Indigo again Tie 10 spots.",
+    "3. Indigo Tie 10 spots.",
   ]
 
   for (bundle, last) in [(17, 41), (6, 20)] {
@@ -86,7 +86,7 @@ test "a plan goes by the finished shades, and not by the order that they were dy
   expect not is_tied(tab, 1, 11, 17) and is_tied(tab, 2, 11, 17) and not is_tied(tab, 2, 11, 6)
 
   // The colors so far show round the ties.
-  expect [1, 2, 3].map(bath => hue(on_chart(tab, bath, 11, 6, 0.1))) == [:white, :yellow, :green]
+  expect [1, 2, 3].map(step => hue(on_chart(tab, step, 11, 6, 0.1))) == [:white, :yellow, :green]
   expect hue(on_chart(tab, 3, 11, 17, 0.1)) == :yellow
 
   paper = downloaded(tab)
@@ -125,7 +125,7 @@ test "the stars and the fish can be dyed from their downloads, which show the co
   for control in ["Back to the book", "Close"] { tab.click(control) }
 
   choose(tab, 177, "Tying plan")
-  expect tab.texts(css(".bath")).last() == "4. Indigo again Tie 146 spots."
+  expect tab.texts(css(".step")).last() == "4. Indigo Tie 146 spots."
   expect_charts(downloaded(tab), :fish, [:marigold, :madder, :indigo, :indigo])
 }
 
@@ -134,7 +134,7 @@ test "a white skein needs no dyeing" {
   tab = open_tab("/")
   for control in ["New skein", "Weave it", "Keep this cloth"] { tab.click(control) }
   choose(tab, 177, "Tying plan")
-  expect tab.has_text(css(".summary"), "needs no dyeing") and tab.count(css(".bath")) == 0
+  expect tab.has_text(css(".summary"), "needs no dyeing") and tab.count(css(".step")) == 0
   expect downloaded(tab).height < chart.height
 }
 
@@ -143,10 +143,10 @@ fn look_at_sample(tab: BrowserTab) -> (List<TestColor>, List<Text>) {
   tab.click("Sample book")
   line = List.filled_by(20, k => tab.color_at(css("article canvas"), F64(k) * 9.0, F64(k) * 6.0))
   tab.click("Tying plan")
-  baths = tab.texts(css(".bath"))
+  steps = tab.texts(css(".step"))
   tab.click("Back to the book")
   tab.click("Close")
-  (line, baths)
+  (line, steps)
 }
 
 test "more dyeing on the frame changes neither a sample's swatch nor its plan" {
@@ -155,15 +155,15 @@ test "more dyeing on the frame changes neither a sample's swatch nor its plan" {
   tab.click("Wells")
   wait(22s)
   for control in ["New skein", "Dip in madder", "Keep this cloth"] { tab.click(control) }
-  (line, baths) = look_at_sample(tab)
+  (line, steps) = look_at_sample(tab)
   expect line.map(hue).has(:blue) and line.map(hue).has(:white)
-  expect baths == ["1. Indigo Tie 370 spots.", "2. Indigo again Tie 141 spots."]
+  expect steps == ["1. Indigo Tie 370 spots.", "2. Indigo Tie 141 spots."]
 
   wait(3s)
   choose(tab, 177, "Put on the frame")
   dip(tab, "walnut")
   tab.click("Weave it")
-  expect look_at_sample(tab) == (line, baths)
+  expect look_at_sample(tab) == (line, steps)
 }
 
 test "the book and a plan fit a phone, even with a long name" {

@@ -3,16 +3,19 @@ import ./dye
 import ./recipe { Bath, Picture }
 import ./skein { Skein, Spot, spot_count }
 
-// `chart` is the skein as it goes into the bath. The counts are of spots, since the bath before.
-pub data Step { bath: Bath, chart: Skein, to_tie: Int, to_untie: Int }
+// A run of baths in one dye, with the same ties throughout. `chart` is the skein as it goes into
+// the first of them. The counts are of spots, since the step before.
+pub data Step { first: Bath, dips: Int, chart: Skein, to_tie: Int, to_untie: Int }
 
+// A dye has one step, unless its spots are to end at different depths. No one set of ties could
+// give those, so it then has a step for each depth.
 pub fn steps(picture: Picture) -> List<Step> {
   // Each bath has just those spots tied that are to end with fewer dips of its dye.
-  claim result.map(step => step.bath) == picture.baths()
+  claim result.flat_map(step => baths_in(step)) == picture.baths()
   claim every step in result { has_its_ties(step, picture) }
 
-  // Starting from a white skein, each chart has the colors that the baths before it leave, and each
-  // count is true of the ties. The last bath leaves the picture.
+  // Starting from a white skein, each chart has the colors that the steps before it leave, and each
+  // count is true of the ties. The last step leaves the picture.
   claim every at, step in result { follows(step, result[..at].last()) }
   claim every spot in 0..spot_count { shade_after(result.last(), spot) == picture.shades[spot] }
 
@@ -28,12 +31,17 @@ pub fn steps(picture: Picture) -> List<Step> {
 
     before = copy work
     picture.tie_for(edit work, bath)
-    plan.push(Step {
-      bath,
-      chart: work,
-      to_tie: count_tied(work, but_not: before),
-      to_untie: count_tied(before, but_not: work),
-    })
+    if bath.depth > 1 and work.ties == before.ties {
+      plan[plan.size - 1].dips += 1
+    } else {
+      plan.push(Step {
+        first: bath,
+        dips: 1,
+        chart: work,
+        to_tie: count_tied(work, but_not: before),
+        to_untie: count_tied(before, but_not: work),
+      })
+    }
 
     work.dip(bath.color)
   }
@@ -53,17 +61,27 @@ fn count_tied(work: Skein, but_not: Skein) -> Int {
   count
 }
 
+spec fn baths_in(step: Step) -> [Bath] {
+  range_list(0, step.dips).map(more => Bath { ..step.first, depth: step.first.depth + more })
+}
+
 spec fn has_its_ties(step: Step, picture: Picture) -> Bool {
-  every spot in 0..spot_count {
-    step.chart.ties[spot] == (dye.dips(picture.shades[spot], step.bath.color) < step.bath.depth)
+  every bath in baths_in(step) {
+    every spot in 0..spot_count {
+      step.chart.ties[spot] == (dye.dips(picture.shades[spot], bath.color) < bath.depth)
+    }
   }
 }
 
-// Before the first bath, the skein is white and has no ties.
+// Before the first step, the skein is white and has no ties.
 spec fn shade_after(last: Step?, spot: Spot) -> dye.Shade {
   step = last else return dye.undyed
   shade = step.chart.shades[spot]
-  if step.chart.ties[spot] { shade } else { dye.dipped(shade, step.bath.color) }
+  if step.chart.ties[spot] { shade } else { dipped_times(shade, step.first.color, step.dips) }
+}
+
+spec fn dipped_times(shade: dye.Shade, color: dye.Dye, times: Int) -> dye.Shade {
+  if times <= 0 { shade } else { dye.dipped(dipped_times(shade, color, times - 1), color) }
 }
 
 spec fn was_tied(last: Step?, spot: Spot) -> Bool { last is some(step) and step.chart.ties[spot] }
@@ -75,12 +93,9 @@ spec fn follows(step: Step, last: Step?) -> Bool {
     and every spot in 0..spot_count { step.chart.shades[spot] == shade_after(last, spot) }
 }
 
-pub fn Step.title(self) -> Text {
-  match @bath.depth {
-    1 => "{@bath.color.label}"
-    2 => "{@bath.color.label} again"
-    else => "{@bath.color.label} a third time"
-  }
+pub fn Step.heading(self, number: Int) -> Text {
+  name = "{number}. {@first.color.label}"
+  if @dips == 1 { name } else { "{name}, {@dips} dips" }
 }
 
 pub fn Step.instruction(self) -> Text {
@@ -97,7 +112,9 @@ pub fn summary(plan: [Step], width: Int) -> Text {
     return "This skein is white, and needs no dyeing. Weave it {width} ends wide."
   }
 
-  "Take a white skein through {plan.size.with_noun("bath", "baths")}, cut the ties, and weave it "
-    + "{width} ends wide. Each chart shows the skein as it goes into its bath, with a dot on every "
-    + "tied spot. Columns are numbered along the bottom, and bundles up the side."
+  baths = plan.sum(step => step.dips)
+  "Take a white skein through {baths.with_noun("bath")}, cut the ties, and weave it {width} ends wide. "
+    + "Each step is one dip, unless its heading says more. Its chart shows the skein as it goes into "
+    + "that step, with a dot on every tied spot. Columns are numbered along the bottom, and bundles "
+    + "up the side."
 }

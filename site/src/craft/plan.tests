@@ -2,24 +2,25 @@ import ./dye { Dye, Shade }
 import ./patterns { Pattern }
 
 fn wording(picture: Picture) -> List<Text> {
-  steps(picture).map(step => "{step.title()}. {step.instruction()}")
+  plan = steps(picture)
+  List.filled_by(plan.size, at => "{plan[at].heading(at + 1)}. {plan[at].instruction()}")
 }
 
 expect wording(Pattern.stars.picture(0)) == [
-  "Marigold. Tie 1,645 spots.",
-  "Madder. Tie 307 spots, and untie 1,097.",
-  "Indigo. Tie 513 spots, and untie 172.",
+  "1. Marigold. Tie 1,645 spots.",
+  "2. Madder. Tie 307 spots, and untie 1,097.",
+  "3. Indigo. Tie 513 spots, and untie 172.",
 ]
 
 expect wording(Pattern.fish.picture(0)) == [
-  "Marigold. Tie 1,563 spots.",
-  "Madder. Tie 57 spots.",
-  "Indigo. Tie 332 spots, and untie 1,255.",
-  "Indigo again. Tie 146 spots.",
+  "1. Marigold. Tie 1,563 spots.",
+  "2. Madder. Tie 57 spots.",
+  "3. Indigo. Tie 332 spots, and untie 1,255.",
+  "4. Indigo. Tie 146 spots.",
 ]
 
 expect wording(Pattern.wells.picture(0))
-  == ["Indigo. Tie 370 spots.", "Indigo again. Tie 141 spots."]
+  == ["1. Indigo. Tie 370 spots.", "2. Indigo. Tie 141 spots."]
 
 expect wording(Picture.paint((_, _) => dye.undyed)) == []
 
@@ -29,14 +30,61 @@ test "one dark spot is enough for three baths" {
   })
 
   expect wording(picture) == [
-    "Walnut. Nothing to tie or untie.",
-    "Walnut again. Tie 1,950 spots.",
-    "Walnut a third time. Tie 1 spot.",
+    "1. Walnut. Nothing to tie or untie.",
+    "2. Walnut. Tie 1,950 spots.",
+    "3. Walnut. Tie 1 spot.",
   ]
 }
 
+// The first column has `few` dips of indigo, and the rest have three.
+fn deep_blue_but(few: Int) -> Picture {
+  Picture.paint((column, _) => {
+    dye.shade_of(List.filled(if column == 0 { few } else { 3 }, Dye.indigo))
+  })
+}
+
+test "a dye's dips share a step for as long as the ties stay the same" {
+  expect [0, 1, 2, 3].map(few => wording(deep_blue_but(few))) == [
+    ["1. Indigo, 3 dips. Tie 32 spots."],
+    ["1. Indigo. Nothing to tie or untie.", "2. Indigo, 2 dips. Tie 32 spots."],
+    ["1. Indigo, 2 dips. Nothing to tie or untie.", "2. Indigo. Tie 32 spots."],
+    ["1. Indigo, 3 dips. Nothing to tie or untie."],
+  ]
+
+  for few in 0..=3 {
+    expect summary(steps(deep_blue_but(few)), 177)
+      .starts_with("Take a white skein through 3 baths,")
+  }
+}
+
+expect summary(steps(Picture.paint((_, _) => dye.shade_of([:madder]))), 90)
+  .starts_with("Take a white skein through 1 bath, cut the ties, and weave it 90 ends wide.")
+
+test "each dye has a step for each depth that it's to reach, in the jars' order" (
+  shades: List<Shade>,
+) {
+  picture = Picture.paint((column, bundle) => shades.get((column + bundle) % 40) else dye.undyed)
+  var wanted = List<(Dye, Int)>()
+  for color in Dye.all {
+    var reached = 0
+    for depth in 1..=3 {
+      if not picture.shades.any(shade => dye.dips(shade, color) == depth) { continue }
+      wanted.push((color, depth - reached))
+      reached = depth
+    }
+  }
+
+  expect steps(picture).map(step => (step.first.color, step.dips)) == wanted
+}
+
 fn instruction_for(to_tie: Int, to_untie: Int) -> Text {
-  Step { bath: Bath { color: :indigo, depth: 1 }, chart: Skein(), to_tie, to_untie }.instruction()
+  Step {
+    first: Bath { color: :indigo, depth: 1 },
+    dips: 1,
+    chart: Skein(),
+    to_tie,
+    to_untie,
+  }.instruction()
 }
 
 expect instruction_for(307, 1097) == "Tie 307 spots, and untie 1,097."
@@ -68,7 +116,7 @@ test "a student who follows the plan sees each chart, and ends with the picture"
     }
 
     expect work == step.chart and (tied, untied) == (step.to_tie, step.to_untie)
-    work.dip(step.bath.color)
+    for _ in 0..step.dips { work.dip(step.first.color) }
   }
 
   expect work.shades == picture.shades

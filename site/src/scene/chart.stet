@@ -1,4 +1,4 @@
-// The chart for one bath of a tying plan, as it would be drawn on squared paper.
+// The chart for one step of a tying plan, as it would be drawn on squared paper.
 import browser
 import math { tau }
 import ../craft/skein { Skein, bundles, columns }

@@ -3,11 +3,11 @@ import browser
 import ../craft/plan { Step }
 import ./chart
 
-// In pixels. Each bath has two lines of words above its chart.
+// In pixels. Each step has two lines of words above its chart.
 const margin = 48
 const line_height = 40
-const bath_width = chart.width + margin
-const bath_height = 2 * line_height + chart.height + margin
+const step_width = chart.width + margin
+const step_height = 2 * line_height + chart.height + margin
 
 const plain_font = "28px sans-serif"
 const bold_font = "bold 32px sans-serif"
@@ -15,21 +15,21 @@ const bold_font = "bold 32px sans-serif"
 pub fn paint(canvas: HTMLCanvasElement, title: Str, summary: Str, steps: [Step]) {
   pen = canvas.get_context("2d") else panic("a new canvas always has a pen")
 
-  // Even twelve baths then have about the shape of a sheet of paper.
+  // Even twelve steps then have about the shape of a sheet of paper.
   across = if steps.size > 6 { 3 } else { 2 }
-  width = margin + across * bath_width
+  width = margin + across * step_width
   heading = wrap(pen, title, bold_font, width - 2 * margin)
     + wrap(pen, summary, plain_font, width - 2 * margin)
   top = 2 * margin + heading.size * line_height
   canvas.width = width
-  canvas.height = top + steps.size.ceil_div(across) * bath_height
+  canvas.height = top + steps.size.ceil_div(across) * step_height
 
   pen.fill_style = "white"
   pen.fill_rect(0, 0, canvas.width, canvas.height)
   write(pen, heading, margin, margin)
   for at, step in steps {
-    (x, y) = (margin + at % across * bath_width, top + at / across * bath_height)
-    name = Line { text: "{at + 1}. {step.title()}", font: bold_font }
+    (x, y) = (margin + at % across * step_width, top + at / across * step_height)
+    name = Line { text: step.heading(at + 1), font: bold_font }
     write(pen, [name, Line { text: step.instruction(), font: plain_font }], x, y)
     pen.save()
     pen.translate(x, y + 2 * line_height)
