@@ -1,6 +1,8 @@
+import codec
 import test_tabs { BrowserTab, TestColor, becomes_true, css, open_tab, wait }
-import ./craft/dye { Dye }
+import ./craft/dye { Dye, Shade }
 import ./craft/patterns { Pattern }
+import ./craft/skein
 import ./keeping { choose }
 import ./looking { hue, open_page, open_workshop, stroke }
 import ./png_reading { Png }
@@ -21,6 +23,7 @@ fn is_tied(tab: BrowserTab, step: Int, column: Int, bundle: Int) -> Bool {
 }
 
 const ink = TestColor { r: 17, g: 17, b: 17, a: 255 }
+const blank = TestColor { r: 255, g: 255, b: 255, a: 255 }
 
 fn downloaded(tab: BrowserTab) -> Png {
   count = tab.downloads().size
@@ -41,6 +44,188 @@ fn dip(tab: BrowserTab, jar: Str) {
   wait(3s)
 }
 
+fn dip_times(tab: BrowserTab, jar: Str, times: Int) {
+  for _ in 0..times { dip(tab, jar) }
+}
+
+fn open_fine_workshop() -> BrowserTab {
+  tab = open_workshop()
+  tab.click("Fine")
+  tab.type("Fold", "No fold")
+  tab
+}
+
+fn open_plan(tab: BrowserTab) {
+  tab.click("Weave it")
+  tab.click("Keep this cloth")
+  choose(tab, 177, "Tying plan")
+}
+
+// The spots of one bundle, from one column to another. All three are counted from 1.
+fn spots_along(bundle: Int, first: Int, last: Int) -> List<Int> {
+  List.filled_by(last - first + 1, k => (bundle - 1) * 61 + first - 1 + k)
+}
+
+const band = spots_along(17, 11, 41)
+
+fn tie_band(tab: BrowserTab) { stroke(tab, 10, 40, 16) }
+
+fn is_shade(seen: TestColor, shade: Shade) -> Bool {
+  color = colors.of_shade(shade).to_srgb()
+  [(seen.r, color.r), (seen.g, color.g), (seen.b, color.b)].all(
+    ((byte, share)) => (F32(byte) - share * 255.0).abs() < 1.0
+  )
+}
+
+// A step as it should be shown. Its chart is white at the `spared` spots, and elsewhere has been
+// through the `earlier` baths.
+data Wanted { words: Text, tied: List<Int>, earlier: List<Dye> = [], spared: List<Int> = [] }
+
+fn Wanted.shade_at(self, spot: Int) -> Shade {
+  if @spared.has(spot) { dye.undyed } else { dye.shade_of(@earlier) }
+}
+
+// Checks the open plan and its download. The page is slow to read, so only some of its spots are.
+fn expect_plan(tab: BrowserTab, baths: Int, steps: [Wanted]) {
+  expect tab.has_text(css(".summary"), "Take a white skein through {baths} baths,")
+  expect tab.texts(css(".step")) == steps.map(step => step.words)
+  expect tab.count(css(".step canvas")) == steps.size
+  paper = downloaded(tab)
+  for at, step in steps {
+    for spot in 0..skein.spot_count {
+      expect (on_paper(paper, steps.size, at, spot, 8) == ink) == step.tied.has(spot)
+      expect is_shade(on_paper(paper, steps.size, at, spot, 14), step.shade_at(spot))
+    }
+
+    for (column, bundle) in [(10, 17), (11, 17), (31, 17), (41, 17), (42, 17), (20, 6), (21, 6)] {
+      spot = (bundle - 1) * 61 + column - 1
+      expect is_tied(tab, at + 1, column, bundle) == step.tied.has(spot)
+      expect is_shade(on_chart(tab, at + 1, column, bundle, 0.1), step.shade_at(spot))
+    }
+  }
+
+  // There's no room for another row above those charts, and nothing is beside an odd one.
+  expect paper.width == 48 + 2 * 838 and paper.height - steps.size.ceil_div(2) * 684 < 400
+  if steps.size % 2 == 1 {
+    expect on_paper(paper, steps.size, steps.size, 0, 14) == blank
+  }
+}
+
+test "three dips with the same ties are one step" {
+  set_time_limit(8m)
+  tab = open_fine_workshop()
+  tie_band(tab)
+  dip_times(tab, "indigo", 3)
+  open_plan(tab)
+  expect_plan(tab, 3, [Wanted { words: "1. Indigo, 3 dips Tie 31 spots.", tied: band }])
+}
+
+test "a step's chart has all the dips of the step before, and its counts are since then" {
+  set_time_limit(8m)
+  tab = open_fine_workshop()
+  tie_band(tab)
+  dip_times(tab, "madder", 2)
+  tab.click("Cut the ties")
+  stroke(tab, 10, 19, 5)
+  dip_times(tab, "indigo", 2)
+  open_plan(tab)
+  expect_plan(tab, 4, [
+    Wanted { words: "1. Madder, 2 dips Tie 31 spots.", tied: band },
+    Wanted {
+      words: "2. Indigo, 2 dips Tie 10 spots, and untie 31.",
+      tied: spots_along(6, 11, 20),
+      earlier: [:madder, :madder],
+      spared: band,
+    },
+  ])
+}
+
+// A step that leaves the band tied, as it has been from the start.
+fn band_stays(heading: Str, earlier: [Dye]) -> Wanted {
+  Wanted { words: "{heading} Nothing to tie or untie.", tied: band, earlier, spared: band }
+}
+
+test "a dye's dips are one step even if another dye came between them" {
+  set_time_limit(8m)
+  tab = open_fine_workshop()
+  tie_band(tab)
+  for jar in ["indigo", "marigold", "indigo"] { dip(tab, jar) }
+  open_plan(tab)
+  expect_plan(tab, 3, [
+    Wanted { words: "1. Marigold Tie 31 spots.", tied: band },
+    band_stays("2. Indigo, 2 dips", [:marigold]),
+  ])
+}
+
+test "a single spot is tied and untied, and a fourth dip isn't counted" {
+  set_time_limit(8m)
+  tab = open_fine_workshop()
+  stroke(tab, 30, 30, 16)
+  dip(tab, "madder")
+  tab.click("Cut the ties")
+  dip_times(tab, "walnut", 4)
+  open_plan(tab)
+  spot = spots_along(17, 31, 31)
+  expect_plan(tab, 4, [
+    Wanted { words: "1. Madder Tie 1 spot.", tied: spot },
+    Wanted { words: "2. Walnut, 3 dips Untie 1 spot.", tied: [], earlier: [:madder], spared: spot },
+  ])
+}
+
+test "twelve baths with the same ties are four steps" {
+  set_time_limit(8m)
+  tab = open_fine_workshop()
+  tie_band(tab)
+  for jar in Dye.all { dip_times(tab, jar.name, 3) }
+  open_plan(tab)
+  baths = Dye.all.flat_map(jar => List.filled(3, jar))
+  expect_plan(tab, 12, [
+    Wanted { words: "1. Marigold, 3 dips Tie 31 spots.", tied: band },
+    band_stays("2. Madder, 3 dips", baths[..3]),
+    band_stays("3. Indigo, 3 dips", baths[..6]),
+    band_stays("4. Walnut, 3 dips", baths[..9]),
+  ])
+}
+
+test "a skein that was never tied has nothing to tie or untie" {
+  set_time_limit(8m)
+  tab = open_fine_workshop()
+  dip_times(tab, "indigo", 2)
+  open_plan(tab)
+  expect_plan(tab, 2, [Wanted { words: "1. Indigo, 2 dips Nothing to tie or untie.", tied: [] }])
+}
+
+test "a dye has a second step if its ties change between dips" {
+  set_time_limit(8m)
+  tab = open_fine_workshop()
+  dip_times(tab, "indigo", 2)
+  tie_band(tab)
+  dip(tab, "indigo")
+  open_plan(tab)
+  expect_plan(tab, 3, [
+    Wanted { words: "1. Indigo, 2 dips Nothing to tie or untie.", tied: [] },
+    Wanted { words: "2. Indigo Tie 31 spots.", tied: band, earlier: [:indigo, :indigo] },
+  ])
+}
+
+test "stars that were kept when a plan had a step for each bath have the same three charts" {
+  set_time_limit(8m)
+  tab = open_tab("/")
+  shades = codec.base64(Pattern.stars.picture(0).shades)
+  saved =
+    `{"number":1,"name":"Untitled","sample":{"picture":{"shades":"` + shades + `"},"width":177}}`
+  tab.store(:unsent, "sample/22cb7489-86db-4ed1-b14c-d414f6393314", saved)
+  tab.reload()
+  choose(tab, 177, "Tying plan")
+  expect tab.texts(css(".step")) == [
+    "1. Marigold Tie 1,645 spots.",
+    "2. Madder Tie 307 spots, and untie 1,097.",
+    "3. Indigo Tie 513 spots, and untie 172.",
+  ]
+
+  expect_charts(downloaded(tab), :stars, [:marigold, :madder, :indigo])
+}
+
 test "the stars' plan has three baths, and Escape goes back to the book" {
   set_time_limit(8m)
   tab = open_tab("/")
@@ -59,18 +244,14 @@ test "the stars' plan has three baths, and Escape goes back to the book" {
 
 test "a plan goes by the finished shades, and not by the order that they were dyed in" {
   set_time_limit(8m)
-  tab = open_workshop()
-  tab.click("Fine")
-  tab.type("Fold", "No fold")
-  stroke(tab, 10, 40, 16)
+  tab = open_fine_workshop()
+  tie_band(tab)
   dip(tab, "indigo")
   stroke(tab, 10, 19, 5)
   dip(tab, "indigo")
   tab.click("Cut the ties")
   dip(tab, "marigold")
-  tab.click("Weave it")
-  tab.click("Keep this cloth")
-  choose(tab, 177, "Tying plan")
+  open_plan(tab)
   expect tab.texts(css(".step")) == [
     "1. Marigold Nothing to tie or untie.",
     "2. Indigo Tie 31 spots.",
@@ -95,15 +276,11 @@ test "a plan goes by the finished shades, and not by the order that they were dy
 }
 
 fn expect_charts(paper: Png, pattern: Pattern, baths: [Dye]) {
-  expect paper.color_at(0, 0) == TestColor { r: 255, g: 255, b: 255, a: 255 }
+  expect paper.color_at(0, 0) == blank
   for spot, wanted in pattern.picture(0).shades {
     var shade = dye.undyed
     for at, bath in baths {
-      (seen, color) = (on_paper(paper, baths.size, at, spot, 14), colors.of_shade(shade).to_srgb())
-      for (byte, share) in [(seen.r, color.r), (seen.g, color.g), (seen.b, color.b)] {
-        expect (F32(byte) - share * 255.0).abs() < 1.0
-      }
-
+      expect is_shade(on_paper(paper, baths.size, at, spot, 14), shade)
       if on_paper(paper, baths.size, at, spot, 8) != ink { shade = dye.dipped(shade, bath) }
     }
 
