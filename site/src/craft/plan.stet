@@ -11,8 +11,15 @@ pub data Step { first: Bath, dips: Int, chart: Skein, to_tie: Int, to_untie: Int
 // give those, so it then has a step for each depth.
 pub fn steps(picture: Picture) -> List<Step> {
   // Each bath has just those spots tied that are to end with fewer dips of its dye.
-  claim result.flat_map(step => baths_in(step)) == picture.baths()
+  claim result.flat_map(step => baths_in(step)) == named(picture.baths())
   claim every step in result { has_its_ties(step, picture) }
+
+  // No step is empty, and none could have been joined to the one before.
+  claim every step in result { step.dips >= 1 }
+  claim every at in 1..result.size {
+    result[at - 1].first.color != result[at].first.color
+      or result[at - 1].chart.ties != result[at].chart.ties
+  }
 
   // Starting from a white skein, each chart has the colors that the steps before it leave, and each
   // count is true of the ties. The last step leaves the picture.
@@ -23,6 +30,16 @@ pub fn steps(picture: Picture) -> List<Step> {
   baths = picture.baths()
   for at, bath in baths {
     invariant picture.is_dyed_by(work, baths[..at])
+    invariant plan.flat_map(step => baths_in(step)) == named(baths[..at])
+    invariant if plan.last() is some(step) {
+      at > 0
+        and step.first.color == baths[at - 1].color
+        and step.first.depth + step.dips - 1 == baths[at - 1].depth
+    } else {
+      at == 0
+    }
+
+    invariant every step in plan { step.dips >= 1 and has_its_ties(step, picture) }
     invariant every done, step in plan { follows(step, plan[..done].last()) }
     invariant every spot in 0..spot_count {
       work.shades[spot] == shade_after(plan.last(), spot)
@@ -32,7 +49,16 @@ pub fn steps(picture: Picture) -> List<Step> {
     before = copy work
     picture.tie_for(edit work, bath)
     if bath.depth > 1 and work.ties == before.ties {
+      spec earlier = plan
+      spec last = plan.size - 1
+      prove last >= 0 and plan[last].first.color == bath.color
+      prove plan[last].first.depth + plan[last].dips == bath.depth
       plan[plan.size - 1].dips += 1
+      prove baths_in(plan[last]) == baths_in(earlier[last]) + [(bath.color, bath.depth)]
+      prove earlier == earlier[..last] + [earlier[last]]
+      prove plan == earlier[..last] + [plan[last]]
+      proof flat_map_join(earlier[..last], [earlier[last]], step => baths_in(step))
+      proof flat_map_join(earlier[..last], [plan[last]], step => baths_in(step))
     } else {
       plan.push(Step {
         first: bath,
@@ -43,6 +69,7 @@ pub fn steps(picture: Picture) -> List<Step> {
       })
     }
 
+    prove named(baths[..at + 1]) == named(baths[..at]) + [(bath.color, bath.depth)]
     work.dip(bath.color)
   }
 
@@ -61,14 +88,17 @@ fn count_tied(work: Skein, but_not: Skein) -> Int {
   count
 }
 
-spec fn baths_in(step: Step) -> [Bath] {
-  range_list(0, step.dips).map(more => Bath { ..step.first, depth: step.first.depth + more })
+// Each bath's dye and depth.
+spec fn named(baths: [Bath]) -> [(dye.Dye, Int)] { baths.map(bath => (bath.color, bath.depth)) }
+
+spec fn baths_in(step: Step) -> [(dye.Dye, Int)] {
+  range_list(0, step.dips).map(more => (step.first.color, step.first.depth + more))
 }
 
 spec fn has_its_ties(step: Step, picture: Picture) -> Bool {
-  every bath in baths_in(step) {
+  every depth in step.first.depth..step.first.depth + step.dips {
     every spot in 0..spot_count {
-      step.chart.ties[spot] == (dye.dips(picture.shades[spot], bath.color) < bath.depth)
+      step.chart.ties[spot] == (dye.dips(picture.shades[spot], step.first.color) < depth)
     }
   }
 }
@@ -99,6 +129,9 @@ pub fn Step.heading(self, number: Int) -> Text {
 }
 
 pub fn Step.instruction(self) -> Text {
+  // Each count comes after a space, and only 0 starts with that digit.
+  claim not result.contains(" 0")
+
   match (@to_tie, @to_untie) {
     (0, 0) => "Nothing to tie or untie."
     (_, 0) => "Tie {@to_tie.with_noun("spot")}."

@@ -24,6 +24,10 @@ pub fn Picture.baths(self) -> List<Bath> {
   // The dyes come in the jars' order, and each one's baths are numbered from 1.
   claim every at in 1..result.size { Int(result[at - 1].color) <= Int(result[at].color) }
   claim are_numbered(result)
+  claim every at, bath in result {
+    bath.depth == 1
+      or (at > 0 and result[at - 1].color == bath.color and result[at - 1].depth == bath.depth - 1)
+  }
 
   // A dye has as many baths as the most dips that any spot has of it.
   claim every color: Dye {
