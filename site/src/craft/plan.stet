@@ -49,16 +49,12 @@ pub fn steps(picture: Picture) -> List<Step> {
     before = copy work
     picture.tie_for(edit work, bath)
     if bath.depth > 1 and work.ties == before.ties {
-      spec earlier = plan
-      spec last = plan.size - 1
-      prove last >= 0 and plan[last].first.color == bath.color
-      prove plan[last].first.depth + plan[last].dips == bath.depth
+      spec earlier = plan[..plan.size - 1]
       plan[plan.size - 1].dips += 1
-      prove baths_in(plan[last]) == baths_in(earlier[last]) + [(bath.color, bath.depth)]
-      prove earlier == earlier[..last] + [earlier[last]]
-      prove plan == earlier[..last] + [plan[last]]
-      proof flat_map_join(earlier[..last], [earlier[last]], step => baths_in(step))
-      proof flat_map_join(earlier[..last], [plan[last]], step => baths_in(step))
+
+      // Only the last step has changed, so only its baths have.
+      prove plan == earlier + [plan[earlier.size]]
+      proof flat_map_join(earlier, [plan[earlier.size]], step => baths_in(step))
     } else {
       plan.push(Step {
         first: bath,
@@ -69,7 +65,6 @@ pub fn steps(picture: Picture) -> List<Step> {
       })
     }
 
-    prove named(baths[..at + 1]) == named(baths[..at]) + [(bath.color, bath.depth)]
     work.dip(bath.color)
   }
 
