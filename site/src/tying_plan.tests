@@ -2,6 +2,7 @@ import codec
 import test_tabs { BrowserTab, TestColor, becomes_true, css, open_tab, wait }
 import ./craft/dye { Dye, Shade }
 import ./craft/patterns { Pattern }
+import ./craft/recipe { Picture }
 import ./craft/skein
 import ./keeping { choose }
 import ./looking { hue, open_page, open_workshop, stroke }
@@ -208,14 +209,46 @@ test "a dye has a second step if its ties change between dips" {
   ])
 }
 
+// Leaves one sample in the book, written as it was when a plan had a step for each bath.
+fn store_sample(tab: BrowserTab, picture: Picture) {
+  before = `{"number":1,"name":"Untitled","sample":{"picture":{"shades":"`
+  tab.store(:unsent, "sample/old", before + codec.base64(picture.shades) + `"},"width":177}}`)
+  tab.reload()
+}
+
+// The pixels of the heading and the instruction, on a download that has one step.
+fn painted_words(paper: Png) -> (List<u8>, List<u8>) {
+  (top, line) = ((paper.height - 684) * paper.width * 4, 40 * paper.width * 4)
+  (paper.pixels[top..top + line], paper.pixels[top + line..top + 2 * line])
+}
+
+test "the words on a download differ just where those on the page do" {
+  set_time_limit(8m)
+  tab = open_tab("/")
+  var shown = List<(List<Text>, List<Text>)>(), painted = List<(List<u8>, List<u8>)>()
+  for (dips, white_columns) in [(2, 0), (3, 0), (3, 1)] {
+    blue = dye.shade_of(List.filled(dips, Dye.indigo))
+    store_sample(tab, Picture.paint((column, _) => if column < white_columns {
+      dye.undyed
+    } else {
+      blue
+    }))
+
+    choose(tab, 177, "Tying plan")
+    shown.push((tab.texts(css(".step h3")), tab.texts(css(".step p"))))
+    painted.push(painted_words(downloaded(tab)))
+  }
+
+  expect shown[0].0 != shown[1].0 and shown[1].0 == shown[2].0
+  expect painted[0].0 != painted[1].0 and painted[1].0 == painted[2].0
+  expect shown[0].1 == shown[1].1 and shown[1].1 != shown[2].1
+  expect painted[0].1 == painted[1].1 and painted[1].1 != painted[2].1
+}
+
 test "stars that were kept when a plan had a step for each bath have the same three charts" {
   set_time_limit(8m)
   tab = open_tab("/")
-  shades = codec.base64(Pattern.stars.picture(0).shades)
-  saved =
-    `{"number":1,"name":"Untitled","sample":{"picture":{"shades":"` + shades + `"},"width":177}}`
-  tab.store(:unsent, "sample/22cb7489-86db-4ed1-b14c-d414f6393314", saved)
-  tab.reload()
+  store_sample(tab, Pattern.stars.picture(0))
   choose(tab, 177, "Tying plan")
   expect tab.texts(css(".step")) == [
     "1. Marigold Tie 1,645 spots.",
