@@ -1,14 +1,9 @@
-import json
-import test_tabs { BrowserTab, css, open_tab, wait }
-import ./craft/samples { resisted }
+import test_tabs { BrowserTab, becomes_true, css, open_tab, wait }
 import ./keeping { choose }
-import ./looking { draw, on_spot, open_page, open_workshop, stroke }
+import ./looking { draw, on_spot, open_page, stroke }
+import ./saving { indigo_skein, make_indigo_skein, saved_skein }
 
 with test_tabs
-
-fn saved_skein(tab: BrowserTab) -> Skein? {
-  json.try_decode<Skein>(try tab.stored(:local, "skein"))
-}
 
 fn is_first_visit(tab: BrowserTab) -> Bool {
   tab.is_checked("Let her carry on") and tab.is_disabled("Undo") and tab.is_disabled("Cut the ties")
@@ -17,7 +12,7 @@ fn is_first_visit(tab: BrowserTab) -> Bool {
 fn expect_indigo_skein(tab: BrowserTab) {
   wait(300ms)
   draw(tab)
-  expect saved_skein(tab) == resisted((column, bundle) => bundle == 16 and 10 <= column <= 40)
+  expect saved_skein(tab) == indigo_skein()
   expect on_spot(tab, 20, 16).has(:brown) and not on_spot(tab, 20, 16).has(:blue)
   expect on_spot(tab, 45, 16)[1] == :blue and on_spot(tab, 20, 8)[1] == :blue
   expect tab.is_disabled("Undo") and not tab.is_checked("Let her carry on")
@@ -26,11 +21,8 @@ fn expect_indigo_skein(tab: BrowserTab) {
 
 test "a student's skein outlasts a reload, and the teacher's doesn't take its place" {
   set_time_limit(8m)
-  tab = open_workshop()
-  tab.click("Fine")
-  tab.type("Fold", "No fold")
-  stroke(tab, 10, 40, 16)
-  tab.click("Dip in indigo")
+  tab = open_page()
+  make_indigo_skein(tab)
   wait(500ms)
   tab.reload()
   wait(1m)
@@ -49,6 +41,76 @@ test "a student's skein outlasts a reload, and the teacher's doesn't take its pl
   tab.click("New skein")
   tab.reload()
   expect is_first_visit(tab)
+}
+
+fn open_with_indigo_skein() -> BrowserTab {
+  tab = open_page()
+  make_indigo_skein(tab)
+  wait(3s)
+  tab
+}
+
+fn finished(pattern: Pattern) -> Skein { pattern.picture(0).dyed() }
+
+test "weaving the skein that the teacher is tying saves nothing, and nor does undoing that" {
+  set_time_limit(8m)
+  tab = open_with_indigo_skein()
+  tab.click("Let her carry on")
+  wait(5s)
+  expect tab.is_enabled("Cut the ties")
+  tab.click("Weave it")
+  expect tab.is_disabled("Cut the ties") and saved_skein(tab) == indigo_skein()
+  tab.click("Undo")
+  expect tab.is_enabled("Cut the ties")
+  tab.reload()
+  expect_indigo_skein(tab)
+}
+
+fn catch_her_cutting_the_fish(tab: BrowserTab) {
+  tab.click("Fish")
+  expect becomes_true(22s, () => tab.is_visible("Fish: cutting the ties."))
+  expect tab.is_enabled("Cut the ties")
+}
+
+test "the teacher's fish stay hers if they're woven, and are the student's once she cuts their ties" {
+  set_time_limit(8m)
+  tab = open_with_indigo_skein()
+  catch_her_cutting_the_fish(tab)
+  tab.click("Weave it")
+  tab.reload()
+  expect_indigo_skein(tab)
+
+  catch_her_cutting_the_fish(tab)
+  tab.click("Cut the ties")
+  tab.reload()
+  expect saved_skein(tab) == finished(:fish)
+}
+
+test "an Undo from the teacher's fish to her flames saves nothing, until a stroke is made on them" {
+  set_time_limit(8m)
+  tab = open_with_indigo_skein()
+  for pattern in ["Flames", "Fish"] {
+    tab.click(pattern)
+    wait(22s)
+  }
+
+  tab.click("Undo")
+  expect saved_skein(tab) == indigo_skein()
+  stroke(tab, 3, 3, 4)
+  tab.reload()
+  var stroked = finished(:flames)
+  stroked.set_tie(4 * 61 + 3, true)
+  expect saved_skein(tab) == stroked
+}
+
+test "weaving the student's own skein saves it with no ties" {
+  set_time_limit(8m)
+  tab = open_with_indigo_skein()
+  tab.click("Weave it")
+  tab.reload()
+  var untied = indigo_skein()
+  untied.cut_ties()
+  expect saved_skein(tab) == untied
 }
 
 test "a jar or a stroke saves nothing while the teacher's skein is in the vat" {

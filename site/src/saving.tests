@@ -1,0 +1,22 @@
+// Helpers for tests of the student's saved skein.
+import json
+import test_tabs { BrowserTab }
+import ./craft/samples { resisted }
+import ./craft/skein { Skein }
+import ./looking { stroke }
+
+pub fn saved_skein(tab: BrowserTab) -> Skein? {
+  json.try_decode<Skein>(try tab.stored(:local, "skein"))
+}
+
+// It has 31 ties.
+pub fn indigo_skein() -> Skein { resisted((column, bundle) => bundle == 16 and 10 <= column <= 40) }
+
+// This leaves it in the vat.
+pub fn make_indigo_skein(tab: BrowserTab) {
+  tab.click("New skein")
+  tab.click("Fine")
+  tab.type("Fold", "No fold")
+  stroke(tab, 10, 40, 16)
+  tab.click("Dip in indigo")
+}
