@@ -9,6 +9,13 @@ pub fn saved_skein(tab: BrowserTab) -> Skein? {
   json.try_decode<Skein>(try tab.stored(:local, "skein"))
 }
 
+// Empties the place where the skein is saved, so that any save during `steps` shows.
+pub fn is_saved_by(tab: BrowserTab, steps: fn()) -> Bool {
+  tab.store(:local, "skein", none)
+  steps()
+  saved_skein(tab) is not none
+}
+
 // It has 31 ties.
 pub fn indigo_skein() -> Skein { resisted((column, bundle) => bundle == 16 and 10 <= column <= 40) }
 
