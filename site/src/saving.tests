@@ -17,7 +17,9 @@ pub fn is_saved_by(tab: BrowserTab, steps: fn()) -> Bool {
 }
 
 // It has 31 ties.
-pub fn indigo_skein() -> Skein { resisted((column, bundle) => bundle == 16 and 10 <= column <= 40) }
+pub fn indigo_skein() -> Skein {
+  resisted((column, bundle) => bundle == 16 and 10 <= column <= 40)
+}
 
 // This leaves it in the vat.
 pub fn make_indigo_skein(tab: BrowserTab) {

@@ -49,12 +49,13 @@ pub fn set_demonstrating(is_wanted: Bool) {
 // ## At the bench
 // The teacher stands back as soon as the student touches anything here.
 
-// A touch that changes nothing saves nothing, since the skein may be the teacher's.
-fn save_if_changed(before: Skein) {
-  if @at_bench.work != before { save_skein() }
+// The bench says what's to be saved, since it knows whose the skein is.
+fn save_skein() {
+  if @at_bench.take_to_save() is some(work) { @unfinished.set(work) }
 }
 
-fn save_skein() { @unfinished.set(@at_bench.work) }
+// No handler forgets to save a change.
+tested claim @at_bench.to_save is none
 
 pub fn begin_stroke() {
   @teacher.stand_back()
@@ -63,23 +64,20 @@ pub fn begin_stroke() {
 
 pub fn set_ties(spots: [Spot], is_tied: Bool) {
   @teacher.stand_back()
-  before = copy @at_bench.work
   @at_bench.set_ties(spots, is_tied)
-  save_if_changed(before)
+  save_skein()
 }
 
 pub fn dip(bath: Dye) {
   @teacher.stand_back()
-  before = copy @at_bench.work
   @at_bench.dip(bath)
-  save_if_changed(before)
+  save_skein()
 }
 
 pub fn cut_ties() {
   @teacher.stand_back()
-  before = copy @at_bench.work
   @at_bench.cut_ties()
-  save_if_changed(before)
+  save_skein()
 }
 
 pub fn start_afresh() {
@@ -96,14 +94,14 @@ pub fn put_on_frame(kept: Sample) {
 
 pub fn undo() {
   @teacher.stand_back()
-  before = copy @at_bench.work
   @at_bench.undo()
-  save_if_changed(before)
+  save_skein()
 }
 
 pub fn weave_skein() {
-  cut_ties()
+  @teacher.stand_back()
   weft = @at_bench.unwind() else return
+  save_skein()
   @at_loom.knot_on(weft)
   show_loom()
 }

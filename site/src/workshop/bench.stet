@@ -14,12 +14,20 @@ pub data Dip { before: List<Shade>, seconds: F32 = 0.0 }
 // She can go on all day, and would otherwise push the student's own skein out of Undo's reach.
 pub type Step = alone | stroke | teaching
 
+pub type Owner = student | teacher
+
+// Undo brings a skein back as whoever's it was.
+data Earlier { work: Skein, owner: Owner }
+
+// `to_save` is the skein as the student's last change left it, until the page has taken that.
 // `open_step` is what the last change was part of, unless that has since been ended.
 pub type Bench {
   pub readonly work: Skein,
+  pub readonly owner: Owner,
+  pub readonly to_save: Skein? = none,
   pub readonly vat: Dye = :indigo,
   pub readonly last_dip: Dip? = none,
-  history: undo.History<Skein> = undo.History<Skein>.new(max_steps: 50),
+  history: undo.History<Earlier> = undo.History<Earlier>.new(max_steps: 50),
   open_step: Step = :alone,
 }
   // Short of going back to another skein, nothing changes the shade of a spot that's tied.
@@ -38,10 +46,41 @@ pub type Bench {
   // Only a dip puts the skein in the vat, where it can't be worked on.
   claim every method except [dip, step] { old @is_dipping() or not @is_dipping() }
 
-pub fn Bench.new(take work: Skein = Skein()) -> Bench {
-  claim result.work == work and not result.is_dipping()
+  // Whatever leaves the skein the teacher's gives nothing to save, short of an Undo.
+  claim every pub method except [undo, take_to_save] {
+    @owner == :student or @to_save == old @to_save
+  }
 
-  Bench { work }
+  // Whatever changes the skein and leaves it the student's gives it to be saved.
+  claim every pub method {
+    @owner == :teacher or @work == old @work or @to_save == @work
+  }
+
+  // Weaving a skein doesn't make it the student's, and nor does anything but these.
+  claim every pub method except [set_ties, dip, cut_ties, start_afresh, put_on, undo] {
+    old @owner == :student or @owner == :teacher
+  }
+
+pub fn Bench.new(take work: Skein = Skein(), owner: Owner = :student) -> Bench {
+  claim result.work == work and not result.is_dipping()
+  claim result.owner == owner and result.to_save is none
+
+  Bench { work, owner }
+}
+
+pub fn Bench.take_to_save(edit self) -> Skein? {
+  claim result == old @to_save and @to_save is none
+
+  @to_save.take()
+}
+
+// A touch that changes nothing leaves the skein whoever's it was, and saves nothing.
+spec fn Bench.goes_to_changer(self, earlier: Bench, part_of: Step) -> Bool {
+  if @work == earlier.work {
+    @owner == earlier.owner and @to_save == earlier.to_save
+  } else {
+    (@owner == :teacher) == (part_of == :teaching)
+  }
 }
 
 // While the skein is in the vat, it can only be given up, by Undo or for another.
@@ -70,6 +109,8 @@ pub fn Bench.set_ties(edit self, spots: [Spot], is_tied: Bool, part_of: Step = :
     @work.ties[spot] == if is_touched { is_tied } else { (old @work).ties[spot] }
   }
 
+  claim @goes_to_changer(old self, part_of)
+
   if @is_dipping() { return }
   before = copy @work
   for spot in spots { @work.set_tie(spot, is_tied) }
@@ -85,6 +126,7 @@ pub fn Bench.dip(edit self, bath: Dye, part_of: Step = :alone) {
   }
 
   claim @work.ties == (old @work).ties
+  claim @goes_to_changer(old self, part_of)
   claim if old @is_dipping() {
     identical(self, old self)
   } else {
@@ -100,6 +142,7 @@ pub fn Bench.dip(edit self, bath: Dye, part_of: Step = :alone) {
 
 pub fn Bench.cut_ties(edit self) {
   claim old @is_dipping() or not @work.ties.has(true)
+  claim @goes_to_changer(old self, :alone)
 
   if @is_dipping() { return }
   before = copy @work
@@ -108,7 +151,7 @@ pub fn Bench.cut_ties(edit self) {
 }
 
 // Cuts the ties, and gives the thread. The frame keeps a length of it, which can be dyed further.
-pub fn Bench.unwind(edit self) -> Thread? {
+pub fn Bench.unwind(edit self, part_of: Step = :alone) -> Thread? {
   // Each part of the thread has the shade of the spot that it lay on, whether or not that was tied.
   claim (result is none) == old @is_dipping()
   claim if result is some(weft) {
@@ -118,7 +161,9 @@ pub fn Bench.unwind(edit self) -> Thread? {
   claim result is none or not @work.ties.has(true)
 
   if @is_dipping() { return none }
-  @cut_ties()
+  before = copy @work
+  @work.cut_ties()
+  @remember(before, part_of, is_weaving: true)
   Thread.unwind(@work)
 }
 
@@ -131,22 +176,44 @@ pub fn Bench.start_afresh(edit self, part_of: Step = :alone) {
 // Puts another skein on the frame, even if this one is in the vat.
 pub fn Bench.put_on(edit self, take other: Skein, part_of: Step = :alone) {
   claim @work == other and not @is_dipping()
+  claim part_of == :teaching or (@owner == :student and @to_save == @work)
 
   before = replace(edit @work, other)
   @last_dip = none
   @remember(before, part_of)
+
+  // A skein that the student chooses is hers, even if it's just like the last.
+  if part_of != :teaching { (@owner, @to_save) = (:student, @work) }
 }
 
-// Every change ends here, so that Undo can take it back.
-fn Bench.remember(edit self, take before: Skein, part_of: Step) {
+// Every change ends here, so that Undo can take it back, and the student's are saved.
+fn Bench.remember(edit self, take before: Skein, part_of: Step, is_weaving: Bool = false) {
   if before == @work { return }
-  if part_of == :alone or part_of != @open_step { @history.record(before) }
+  if part_of == :alone or part_of != @open_step {
+    @history.record(Earlier { work: before, owner: @owner })
+  }
+
   @open_step = part_of
+  if part_of == :teaching {
+    @owner = :teacher
+  } else if @owner == :student or not is_weaving {
+    (@owner, @to_save) = (:student, @work)
+  }
 }
 
 pub fn Bench.can_undo(self) -> Bool { @history.can_undo() }
 
 pub fn Bench.undo(edit self) {
-  @history.undo(edit @work)
+  // Going from one of the teacher's skeins to another saves nothing. Any other change is saved.
+  claim if @work == old @work or (old @owner == :teacher and @owner == :teacher) {
+    @to_save == old @to_save
+  } else {
+    @to_save == @work
+  }
+
+  var back = Earlier { work: @work, owner: @owner }
+  @history.undo(edit back)
+  if back.work != @work and (@owner == :student or back.owner == :student) { @to_save = back.work }
+  (@work, @owner) = (back.work, back.owner)
   (@last_dip, @open_step) = (none, :alone)
 }

@@ -31,4 +31,8 @@ pub fn at_loom() -> Weaver {
 }
 
 // The frame holds the skein that the loom is weaving.
-pub fn at_bench() -> Bench { Bench(morning[morning.size - 1].pattern.picture(0).dyed()) }
+pub fn at_bench() -> Bench {
+  claim result.owner == :teacher
+
+  Bench(morning[morning.size - 1].pattern.picture(0).dyed(), owner: :teacher)
+}

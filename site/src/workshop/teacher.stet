@@ -28,13 +28,17 @@ pub fn Teacher.demonstrate(edit self, at_loom: Weaver) { @begin_round(at_loom, 4
 pub fn Teacher.stand_back(edit self) { (@lesson, @tour) = (none, none) }
 
 pub fn Teacher.step(edit self, edit at_bench: Bench, edit at_loom: Weaver, seconds: F32) {
+  // Nothing that she does is saved, or makes her skein the student's.
+  claim at_bench.to_save == old at_bench.to_save
+  claim old at_bench.owner == :student or at_bench.owner == :teacher
+
   // Pausing the loom pauses a demonstration, but not a pattern that was asked for.
   if @is_demonstrating() and at_loom.is_paused { return }
   if edit @tour is some(widths) { widths.step(edit at_loom) }
   if edit @lesson is some(current) { current.step(edit at_bench, seconds) }
 
   is_ready = @lesson?.is_finished() == true and @tour?.is_over(at_loom) != false
-  if is_ready and at_bench.unwind() is some(weft) {
+  if is_ready and at_bench.unwind(part_of: :teaching) is some(weft) {
     at_loom.knot_on(weft)
     @lesson = none
     if @is_demonstrating() { @begin_round(at_loom, thread.passes + 16, 20.0) }
