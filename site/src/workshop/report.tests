@@ -195,6 +195,56 @@ test "a width that stands out is steady three ends from a tag, and drifting at t
   expect line_at(edit at_loom, 130) == "Drifting: 2 ends narrower than the mark at 132."
 }
 
+// Bands from the bottom bundle to the top, in indigo. Their columns are counted from 1.
+fn banded(brush: Brush, columns: [Int]) -> Weaver {
+  var work = Skein()
+  for column in columns {
+    (from, to) = (Touch { column: column - 1, bundle: 0 }, Touch { column: column - 1, bundle: 31 })
+    for spot in brush.covers(from, to) { work.set_tie(spot, true) }
+  }
+
+  work.dip(:indigo)
+  Weaver(Loom(Thread.unwind(work)))
+}
+
+fn gold_and_blue(at_loom: Weaver) -> (List<Int>, List<Int>) {
+  gold = at_loom.marks.filter(mark => mark.rows == 2).map(mark => Int(mark.width))
+  (gold, tagged(at_loom).filter(width => not gold.has(width)))
+}
+
+fn line_once_eased(edit at_loom: Weaver, width: Width) -> Text {
+  at_loom.set_width(width)
+  weave_rows(edit at_loom, 30)
+  line(at_loom)
+}
+
+test "four upright bands have no tag at 155, where they're scattered" {
+  var at_loom = banded(Brush { fold: :unfolded }, [5, 20, 35, 50])
+  expect gold_and_blue(at_loom) == ([177], [87, 117, 237])
+  expect line_once_eased(edit at_loom, 155) == "Drifting: 22 ends narrower than the mark at 177."
+}
+
+test "tiled bands have their tag at 207, where they're upright, and drift at 208" {
+  var at_loom = banded(Brush { fold: :tiles }, [7, 16])
+  expect gold_and_blue(at_loom) == ([87, 132, 177, 222], [102, 117, 162, 192, 207])
+  expect line_once_eased(edit at_loom, 207)
+    == "Plaid: 96% of the thread repeats after 1260 ends, which is 6 rows."
+  expect line_once_eased(edit at_loom, 208) == "Drifting: 1 end wider than the mark at 207."
+}
+
+test "a width that stands out isn't said to drift, even two ends from a tag" {
+  var at_loom = banded(Brush { is_broad: false, fold: :small_tiles }, [1, 5, 9])
+  expect gold_and_blue(at_loom).0.has(87)
+  expect line_once_eased(edit at_loom, 89)
+    == "No tag here, but 87% of the thread repeats after 552 ends, which is 6 rows."
+}
+
+test "the stars have no tag at 109" {
+  var at_loom = new_stars(true)
+  expect gold_and_blue(at_loom) == ([87, 132, 177, 222], [102, 117, 147])
+  expect line_once_eased(edit at_loom, 109) == "Drifting: 7 ends wider than the mark at 102."
+}
+
 // What the loom should say of each width that stands out, worked out from README.md's words alone.
 fn steady_lines(weft: Thread) -> Map<Int, Text> {
   (shades, size) = (weft.shades, weft.shades.size)
