@@ -52,14 +52,20 @@ spec fn chance(weft: Thread, rows: Int) -> Int {
   range_list(86, 239).sum(width => matches_at(weft, width, rows)) / 153
 }
 
-// The colors line up better here than on either side, and over a quarter of the way from chance to
-// perfectly.
+// The thread matches itself this far on, by over a quarter of the way from chance to perfectly.
+spec fn clears_bar(weft: Thread, distance: Int, rows: Int) -> Bool {
+  4 * (matches_after(weft, distance) - chance(weft, rows)) > length - chance(weft, rows)
+}
+
+// The colors line up better here than on either side, and clear the bar. So they do at every
+// multiple, below 360, of the largest number that divides both 360 and this width's repeat.
 pub spec fn stands_out(weft: Thread, width: Int, rows: Int) -> Bool {
   opaque
-  here = matches_at(weft, width, rows)
+  (here, repeat) = (matches_at(weft, width, rows), rows * (width + turn_length))
   here > matches_at(weft, width - 1, rows)
     and here > matches_at(weft, width + 1, rows)
-    and 4 * (here - chance(weft, rows)) > length - chance(weft, rows)
+    and clears_bar(weft, repeat, rows)
+    and every shift in 1..360 { shift % repeat.gcd(360) != 0 or clears_bar(weft, shift, rows) }
 }
 
 // The frame's mark comes first, then those of fewer rows, and then those that match better.
@@ -146,10 +152,15 @@ pub fn find_marks(weft: Thread, found: [Mark]) -> List<Mark> {
   choose(frame_mark(weft), found)
 }
 
-// Even in a thread that's mostly one color, the bar never hides an exact repeat.
+// Even in a thread that's mostly one color, the bar never hides a repeat that's exact at every
+// distance that's measured.
 pub proof fn exact_repeat_stands_out(weft: Thread, width: Width, rows: Rows) {
   require matches_at(weft, width, rows) == length
   require matches_at(weft, width - 1, rows) < length and matches_at(weft, width + 1, rows) < length
+  require every shift in 1..360 {
+    shift % (rows * (width + turn_length)).gcd(360) != 0 or matches_after(weft, shift) == length
+  }
+
   claim stands_out(weft, width, rows)
 
   // The narrower neighbor falls short and no width can make up for it, so chance is under perfect.

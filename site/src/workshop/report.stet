@@ -34,12 +34,14 @@ pub fn report(at_loom: Weaver) -> Report {
   // A student is never told that her own picture is back when it isn't.
   claim if width == frame_width and result is :lined_up(_) { easing.is_on_picture(at_loom.loom) }
 
-  // A width with no tag is said to drift, unless it's clear of the tags and stands out.
+  // A width with no tag is said to drift, unless it stands out.
   spec weft = at_loom.loom.weft
-  spec is_clear = every mark in at_loom.marks { (mark.width - width).abs() >= 3 }
-  spec is_steady = is_clear and any rows in 2..=6 by 2 { stands_out(weft, width, rows) }
+  spec is_steady = any rows in 2..=6 by 2 { stands_out(weft, width, rows) }
   claim (result is :no_marks) == every shade in weft.shades { shade == weft.shades[0] }
-  claim if result is not :no_marks { (result is :no_tag(_)) == is_steady }
+  claim if result is not :no_marks {
+    (result is :no_tag(_)) == (is_steady and not is_gold and not is_blue)
+  }
+
   claim if result is not :no_marks {
     (result is :drifting(_, _)) == not (is_gold or is_blue or is_steady)
   }

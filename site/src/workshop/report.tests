@@ -1,8 +1,9 @@
+import ../craft/dye
 import ../craft/loom { Loom }
 import ../craft/patterns { Pattern }
 import ../craft/skein { Skein }
 import ../craft/thread { Thread }
-import ./brush { Brush, Touch }
+import ./brush { Brush, Fold, Touch }
 import ./student { Design, Detours, Dyeing, is_picture, wander, weave_rows }
 
 const easing_report = "Easing the turns at the edges, to bring the rows into line."
@@ -245,28 +246,60 @@ test "the stars have no tag at 109" {
   expect line_once_eased(edit at_loom, 109) == "Drifting: 7 ends wider than the mark at 102."
 }
 
+type BandColumn = Int where 1 <= it <= 61
+type BandColumns = List<BandColumn> where 1 <= it.size <= 4
+
+// This looks only at the cloth. In a slanting lattice, each row is like the one a repeat before it,
+// but rows that are further apart are no more alike than two cells that are taken at random.
+test "at a suggested tag, bands stay upright all the way down the cloth" (
+  fold: Fold,
+  columns: BandColumns,
+) {
+  set_time_limit(8m)
+  var at_loom = banded(Brush { fold }, columns)
+  for mark in copy at_loom.marks {
+    if mark.is_from_frame() { continue }
+    _ = line_once_eased(edit at_loom, mark.width)
+    cells = at_loom.forecast(192).flat_map(row => row.cells)
+    white = F64(cells.count(shade => shade == dye.undyed)) / F64(cells.size)
+    chance = white * white + (1.0 - white) * (1.0 - white)
+    for rows_apart in mark.rows..=96 by mark.rows {
+      var alike = 0
+      for at in 0..96 * mark.width {
+        if cells[at] == cells[at + rows_apart * mark.width] { alike += 1 }
+      }
+
+      expect F64(alike) / F64(96 * mark.width) > chance
+    }
+  }
+}
+
+fn count_alike(weft: Thread, distance: Int) -> Int {
+  var count = 0
+  for at, shade in weft.shades {
+    if shade == weft.shades[(at + distance) % weft.shades.size] { count += 1 }
+  }
+
+  count
+}
+
 // What the loom should say of each width that stands out, worked out from README.md's words alone.
 fn steady_lines(weft: Thread) -> Map<Int, Text> {
-  (shades, size) = (weft.shades, weft.shades.size)
+  size = weft.shades.size
   var lines = Map<Int, Text>()
   for rows in [2, 4, 6] {
     var counts = Map<Int, Int>()
-    for width in 86..=238 {
-      var count = 0
-      for at, shade in shades {
-        if shade == shades[(at + rows * (width + 3)) % size] { count += 1 }
-      }
-
-      counts[width] = count
-    }
-
+    for width in 86..=238 { counts[width] = count_alike(weft, rows * (width + 3)) }
     average = counts.values().sum() / counts.size
     for width in 87..=237 {
-      here = counts[width]
-      is_peak = here > counts[width - 1] and here > counts[width + 1]
-      if is_peak and 4 * (here - average) > size - average and not lines.has(width) {
+      (here, repeat) = (counts[width], rows * (width + 3))
+      if lines.has(width) or here <= counts[width - 1] or here <= counts[width + 1] { continue }
+      var common = 360
+      while 360 % common != 0 or repeat % common != 0 { common -= 1 }
+      distances = [repeat] + List.filled_by(360 / common - 1, k => (k + 1) * common)
+      if distances.all(distance => 4 * (count_alike(weft, distance) - average) > size - average) {
         lines[width] = "No tag here, but {here * 100 / size}% of the thread repeats after "
-          + "{rows * (width + 3)} ends, which is {rows} rows."
+          + "{repeat} ends, which is {rows} rows."
       }
     }
   }
@@ -277,12 +310,13 @@ fn steady_lines(weft: Thread) -> Map<Int, Text> {
 // Slides across the whole loom, and checks the line at each width that has no tag.
 fn expect_true_between_tags(take at_loom: Weaver) {
   (steady, tags) = (steady_lines(at_loom.loom.weft), tagged(at_loom))
+  expect tags.all(tag => tag == 177 or steady.has(tag))
   for width in 87..=237 {
     if tags.has(width) { continue }
     said = line_at(edit at_loom, width)
     if tags.min_by(tag => (tag - width).abs()) is some(tag) {
       gap = (tag - width).abs()
-      if gap >= 3 and steady.get(width) is some(figures) {
+      if steady.get(width) is some(figures) {
         expect said == figures
       } else {
         expect said.starts_with("Drifting: {gap} end") and said.ends_with(" the mark at {tag}.")
