@@ -1,8 +1,10 @@
 import test_tabs { BrowserTab, TestColor, css, open_tab, wait }
+import ./craft/patterns { Pattern }
 import ./looking {
   is_dyed, color_on_loom, draw, on_bench, on_bolt, on_loom, open_page, open_workshop, point_on_loom,
   stroke,
 }
+import ./saving { open_weaving }
 
 with test_tabs
 
@@ -166,10 +168,10 @@ test "in a window of any shape, the page fits across and the loom shows half a p
 
 test "in a window of any width, nothing moves when the line under the loom changes" {
   set_time_limit(8m)
-  tab = open_tab("/")
+  tab = open_weaving(Pattern.lozenges.picture(0).dyed())
   for width in [320, 360, 390, 480, 568, 600, 667, 768, 899, 900, 960, 1024, 1100, 1280, 2560] {
     tab.resize(width, 700)
-    heights = ["178", "177", "132", "102"].map(ends => {
+    heights = ["178", "177", "132", "192"].map(ends => {
       tab.type("Width", ends)
       (tab.bounding_box(css("#loom")).height, tab.bounding_box(css(".report")).height)
     })

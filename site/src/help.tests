@@ -4,7 +4,7 @@ with test_tabs
 
 test "the keys nudge the width and go from mark to mark, as far as the last" {
   tab = open_tab("/")
-  for (key, width) in [("]", 178), (",", 177), (",", 154), ("[", 153), (".", 154), (".", 177)] {
+  for (key, width) in [("]", 178), (",", 177), (",", 147), ("[", 146), (".", 147), (".", 177)] {
     tab.press(key)
     expect tab.value("Width") == "{width}"
   }

@@ -1,20 +1,22 @@
 import test_tabs { BrowserTab, css, open_tab, wait }
+import ./craft/patterns { Pattern }
 import ./looking { is_dyed, color_on_loom, draw, on_loom, open_page, open_workshop, stroke_between }
+import ./saving { open_weaving }
 
 with test_tabs
 
 test "the marks are listed, and the report says how the width stands to them" {
   tab = open_tab("/")
-  expect tab.texts(css(".tag")) == ["87", "109", "117", "132", "154", "177", "199", "222"]
+  expect tab.texts(css(".tag")) == ["87", "102", "117", "132", "147", "177", "222"]
   expect tab.is_visible("Lined up: 71% of the thread repeats after 360 ends, which is 2 rows.")
   tab.click("Wider")
   expect tab.is_visible("Drifting: 1 end wider than the mark at 177.")
   tab.type("Width", "130")
   expect tab.is_visible("Drifting: 2 ends narrower than the mark at 132.")
   tab.click("Ease the turns")
-  tab.click("Weave 109 ends wide")
-  expect tab.is_visible("Plaid: 65% of the thread repeats after 448 ends, which is 4 rows.")
-  expect tab.texts(css(".stepper span")) == ["109 ends wide"]
+  tab.click("Weave 102 ends wide")
+  expect tab.is_visible("Plaid: 61% of the thread repeats after 630 ends, which is 6 rows.")
+  expect tab.texts(css(".stepper span")) == ["102 ends wide"]
   tab.click("Weave 87 ends wide")
   expect tab.is_disabled("Narrower")
 }
@@ -25,8 +27,8 @@ test "only the frame's tag is framed, and its tip says where it comes from" {
   expect tab.attribute("Weave 177 ends wide", "data-tip")
     == "The frame's own width, where your picture comes back. "
       + "71% of the thread repeats after 360 ends, which is 2 rows."
-  expect tab.attribute("Weave 109 ends wide", "data-tip")
-    == "65% of the thread repeats after 448 ends, which is 4 rows."
+  expect tab.attribute("Weave 102 ends wide", "data-tip")
+    == "61% of the thread repeats after 630 ends, which is 6 rows."
 }
 
 fn dip_and_weave(tab: BrowserTab) {
@@ -59,7 +61,7 @@ test "a student's own picture has a gold tag at 177, which eases it back after a
   set_time_limit(8m)
   tab = open_workshop()
   weave_stroke(tab, "Fine", "Large tiles", (8, 26), (21, 14))
-  expect tags(tab) == ("87 132 177 223", "110") and tab.is_visible(lined_up(92))
+  expect tags(tab) == ("87 132 177", "") and tab.is_visible(lined_up(92))
 
   // The loom weaves five rows a second.
   tab.click("Wider")
@@ -97,8 +99,8 @@ fn expect_tags_clear(tab: BrowserTab) {
 test "no tag covers another, even where two of a kind are 8 ends apart" {
   set_time_limit(8m)
   tab = open_workshop()
-  weave_stroke(tab, "Fine", "Large tiles", (33, 12), (2, 18))
-  expect tags(tab) == ("87 177 214 229", "113 128 136 151 187")
+  weave_stroke(tab, "Broad", "Large tiles", (48, 17), (9, 18))
+  expect tags(tab) == ("87 132 177", "96 104 118")
   expect_tags_clear(tab)
 }
 
@@ -176,24 +178,26 @@ test "a paused loom says at once that the stars have to be eased at 132, or are 
 
 test "the loom gives the figures of a steady width with no tag, for the thread that's on it" {
   set_time_limit(8m)
-  tab = open_workshop()
-  tab.type("Width", "102")
+  tab = open_page()
+  tab.click("Lozenges")
+  wait(22s)
+  tab.type("Width", "107")
   expect tab.texts(css(".report"))
-    == ["No tag here, but 61% of the thread repeats after 630 ends, which is 6 rows."]
-  weave_stroke(tab, "Fine", "Large tiles", (50, 29), (15, 14))
-  tab.type("Width", "111")
+    == ["No tag here, but 57% of the thread repeats after 660 ends, which is 6 rows."]
+  weave_stroke(tab, "Broad", "Large tiles", (42, 8), (24, 7))
+  tab.type("Width", "110")
   expect tab.texts(css(".report"))
-    == ["No tag here, but 82% of the thread repeats after 456 ends, which is 4 rows."]
-  tab.type("Width", "102")
-  expect tab.texts(css(".report")) == ["Drifting: 6 ends narrower than the mark at 108."]
+    == ["No tag here, but 85% of the thread repeats after 678 ends, which is 6 rows."]
+  tab.type("Width", "107")
+  expect tab.texts(css(".report")) == ["Drifting: 2 ends narrower than the mark at 109."]
 }
 
 test "the controls stay put when a longer line comes under them" {
   set_time_limit(8m)
-  tab = open_tab("/")
+  tab = open_weaving(Pattern.lozenges.picture(0).dyed())
   for (width, height) in [(960, 700), (390, 800)] {
     tab.resize(width, height)
-    tab.type("Width", "101")
+    tab.type("Width", "191")
     before = tab.bounding_box("Wider")
     tab.click("Wider")
     expect tab.has_text(css(".report"), "No tag here") and tab.bounding_box("Wider") == before
@@ -217,8 +221,12 @@ test "a new width narrows the later rows, and leaves the earlier ones as they we
 test "each mark has a colored warp thread, right under its tag" {
   set_time_limit(8m)
   tab = open_workshop(1600, 900)
+
+  // The cloth is kept narrow, so that the warp is bare under both tags.
+  tab.click("Weave 132 ends wide")
+  wait(10s)
   draw(tab)
-  for (width, is_solid) in [(222, true), (199, false)] {
+  for (width, is_solid) in [(222, true), (147, false)] {
     tag = tab.bounding_box("Weave {width} ends wide")
     seen = tab.color_at(css("canvas"), tag.x + tag.width / 2.0, tag.y + 200.0)
     expect if is_solid { seen.r > seen.b + 70 } else { seen.b > seen.r + 30 }

@@ -1,6 +1,6 @@
 // Helpers for tests of the student's saved skein.
 import json
-import test_tabs { BrowserTab }
+import test_tabs { BrowserTab, open_blank_tab }
 import ./craft/samples { resisted }
 import ./craft/skein { Skein }
 import ./looking { stroke }
@@ -14,6 +14,15 @@ pub fn is_saved_by(tab: BrowserTab, steps: fn()) -> Bool {
   tab.store(:local, "skein", none)
   steps()
   saved_skein(tab) is not none
+}
+
+// Opens the page with this skein on the frame and its thread on the loom, which needs no GPU.
+pub fn open_weaving(work: Skein) -> BrowserTab {
+  tab = open_blank_tab()
+  tab.store(:local, "skein", json.encode(work))
+  tab.visit("/")
+  tab.click("Weave it")
+  tab
 }
 
 // It has 31 ties.

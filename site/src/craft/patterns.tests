@@ -11,11 +11,13 @@ test "every pattern takes several baths, and lines up at the frame's width and a
 }
 
 table usual_tags(pattern: Pattern) -> Str {
-  :stars or :surprise     => "87/2 109/4 117/6 132/2 154/4 177/2 199/4 222/2"
-  :stripes                => "87/2 117/6 132/4 147/6 177/2 207/6 222/4 237/6"
-  :pomegranates or :wells => "87/2 109/4 117/6 132/2 154/4 162/6 177/2 199/4 222/2"
-  :lozenges or :flames    => "87/2 102/4 117/2 132/4 147/2 162/4 177/2 207/2 237/2"
-  :fish                   => "87/4 117/6 177/2"
+  :stars               => "87/2 102/6 117/6 132/2 147/6 177/2 222/2"
+  :surprise            => "87/2 102/6 117/6 132/2 177/2 222/2"
+  :stripes             => "87/2 117/6 132/4 147/6 177/2 207/6 222/4 237/6"
+  :pomegranates        => "87/2 102/6 117/6 132/2 147/6 162/6 177/2 192/6 222/2"
+  :wells               => "87/2 102/6 117/6 132/2 147/6 162/6 177/2 222/2"
+  :lozenges or :flames => "87/2 102/4 117/2 132/4 147/2 162/4 177/2 207/2 237/2"
+  :fish                => "87/4 117/6 177/2"
 }
 
 // Each tag is written as its width and its rows.

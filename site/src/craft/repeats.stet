@@ -11,6 +11,9 @@ type Rows = Int where 2 <= it <= 6
 const most_marks = 9
 const least_gap = 8
 
+// The thread in two passes of the frame, there and back.
+const round_trip = 2 * thread.pass_length
+
 // At this width, `rows` rows use up `repeat` ends of thread. `matches` counts the places in the
 // thread whose shade comes again exactly that much further on.
 pub data Mark { width: Width, rows: Rows, repeat: Int, matches: Int }
@@ -65,7 +68,9 @@ pub spec fn stands_out(weft: Thread, width: Int, rows: Int) -> Bool {
   here > matches_at(weft, width - 1, rows)
     and here > matches_at(weft, width + 1, rows)
     and clears_bar(weft, repeat, rows)
-    and every shift in 1..360 { shift % repeat.gcd(360) != 0 or clears_bar(weft, shift, rows) }
+    and every shift in 1..360 {
+      shift % repeat.gcd(360) != 0 or clears_bar(weft, shift, rows)
+    }
 }
 
 // The frame's mark comes first, then those of fewer rows, and then those that match better.
@@ -105,7 +110,8 @@ pub fn find_peaks(weft: Thread) -> List<Mark> {
   claim terminates
 
   if is_one_shade(weft) { return [] }
-  peaks(weft, 2) + peaks(weft, 4) + peaks(weft, 6)
+  nearby: List<Matches> = List.filled_by(round_trip / 2, half => count_matches(weft, 2 * half))
+  peaks(weft, 2, nearby) + peaks(weft, 4, nearby) + peaks(weft, 6, nearby)
 }
 
 fn is_one_shade(weft: Thread) -> Bool { weft.shades.all(shade => shade == weft.shades[0]) }
@@ -203,12 +209,14 @@ fn choose(frame: Mark, found: [Mark]) -> List<Mark> {
 // The picture is at the frame's width even if no repeat peaks there. Feathering can make a thin
 // line match better one end away, and a small motif hardly stands out from its ground.
 fn frame_mark(weft: Thread) -> Mark {
-  repeat = 2 * thread.pass_length
-  Mark { width: frame_width, rows: 2, repeat, matches: count_matches(weft, repeat) }
+  Mark { width: frame_width, rows: 2, repeat: round_trip, matches: count_matches(weft, round_trip) }
 }
 
-// The widths that beat their neighbors, and stand well clear of chance.
-fn peaks(weft: Thread, rows: Rows) -> List<Mark> {
+// The widths that beat their neighbors, and stand well clear of chance all the way down the cloth.
+// `nearby` has the count of matches at each even distance within a round trip.
+fn peaks(weft: Thread, rows: Rows, nearby: [Matches]) -> List<Mark> {
+  proved require rows is 2 | 4 | 6 and nearby.size == 180
+  proved require every half, count in nearby { count == matches_after(weft, 2 * half) }
   claim every mark in result { is_measured(mark, weft) }
   claim every mark in result { mark.rows == rows and stands_out(weft, mark.width, rows) }
   claim every width in 87..=237 {
@@ -229,14 +237,31 @@ fn peaks(weft: Thread, rows: Rows) -> List<Mark> {
   bar = average + (length - average) / 4
   var found = List<Mark>()
   for width in loom.narrowest..loom.widest + 1 {
-    k = width - first
-    prove stands_out(weft, width, rows) == (scores[k] > max(bar, max(scores[k - 1], scores[k + 1])))
-    if scores[k] > max(bar, max(scores[k - 1], scores[k + 1])) {
-      found.push(Mark { width, rows, repeat: rows * (width + turn_length), matches: scores[k] })
-    }
+    (k, repeat) = (width - first, rows * (width + turn_length))
+    is_peak = scores[k] > max(bar, max(scores[k - 1], scores[k + 1]))
+    is_steady = is_peak and stays_upright(repeat, nearby, bar)
+    prove stands_out(weft, width, rows) == is_steady
+    if is_steady { found.push(Mark { width, rows, repeat, matches: scores[k] }) }
   }
 
   found
+}
+
+// A row may be much like the one a repeat before it, and the cloth still slant. Further down, the
+// repeats start at every multiple of `common` along the round trip, so the thread has to match
+// itself at all of those.
+fn stays_upright(repeat: Size, nearby: [Matches], bar: Int) -> Bool {
+  proved require repeat % 2 == 0 and nearby.size == 180
+  claim result == every shift in 1..360 {
+    shift % repeat.gcd(360) != 0 or (shift % 2 == 0 and nearby[shift / 2] > bar)
+  }
+
+  common = repeat.gcd(round_trip)
+  for shift in common..round_trip by common {
+    if nearby[shift / 2] <= bar { return false }
+  }
+
+  true
 }
 
 type Matches = Int where 0 <= it <= length

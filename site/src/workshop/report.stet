@@ -5,9 +5,6 @@ import ../craft/repeats { Mark, has_true_figures, stands_out }
 import ../craft/thread { frame_width, turn_length }
 import ./weaver { Weaver }
 
-// Within this many ends of a tag, feathering alone can make a width stand out.
-const feathering = 2
-
 pub type Report =
   | no_marks
   | lined_up(Mark)
@@ -66,8 +63,7 @@ pub fn report(at_loom: Weaver) -> Report {
   chosen = at_loom.loom.width
   nearest = at_loom.marks.min_by(mark => (mark.width - chosen).abs()) else return :no_marks
   if nearest.width != chosen {
-    is_beside_tag = (nearest.width - chosen).abs() <= feathering
-    if not is_beside_tag and at_loom.peak_at(chosen) is some(peak) { return :no_tag(peak) }
+    if at_loom.peak_at(chosen) is some(peak) { return :no_tag(peak) }
     return :drifting(chosen, nearest.width)
   }
 

@@ -172,27 +172,29 @@ test "the lozenges are steady at 192, which has no tag and isn't eased" (eases: 
   expect at_loom.loom.rows.all(row => row.turn.size == 3)
 }
 
-test "the stars are steady at 102, and the fish that follow them aren't" {
-  var at_loom = new_stars(true)
-  expect line_at(edit at_loom, 102)
-    == "No tag here, but 61% of the thread repeats after 630 ends, which is 6 rows."
-  expect line_at(edit at_loom, 101) == "Drifting: 8 ends narrower than the mark at 109."
+test "the lozenges are steady at 107, and the fish that follow them aren't" {
+  var at_loom = Weaver(Loom(thread_of(:lozenges)))
+  expect line_at(edit at_loom, 107)
+    == "No tag here, but 57% of the thread repeats after 660 ends, which is 6 rows."
+  expect line_at(edit at_loom, 106) == "Drifting: 4 ends wider than the mark at 102."
   at_loom.knot_on(thread_of(:fish))
-  expect line_at(edit at_loom, 102) == "Drifting: 15 ends wider than the mark at 87."
+  expect line_at(edit at_loom, 107) == "Drifting: 10 ends narrower than the mark at 117."
 }
 
-test "a width that stands out is steady three ends from a tag, and drifting at two" {
+test "a width that stands out is steady three ends from a tag, and at one" {
   first = Dyeing {
-    brush: Brush { is_broad: false, fold: :tiles },
-    from: Touch { column: 50, bundle: 29 },
-    to: Touch { column: 15, bundle: 14 },
+    brush: Brush { fold: :tiles },
+    from: Touch { column: 42, bundle: 8 },
+    to: Touch { column: 24, bundle: 7 },
     bath: :indigo,
   }
 
   var at_loom = Weaver(Loom(Design { first, more: [] }.weft()))
-  expect tagged(at_loom) == [87, 108, 132, 153, 177, 219]
-  expect line_at(edit at_loom, 111)
-    == "No tag here, but 82% of the thread repeats after 456 ends, which is 4 rows."
+  expect tagged(at_loom) == [87, 100, 109, 132, 177]
+  expect line_at(edit at_loom, 106)
+    == "No tag here, but 89% of the thread repeats after 436 ends, which is 4 rows."
+  expect line_at(edit at_loom, 110)
+    == "No tag here, but 85% of the thread repeats after 678 ends, which is 6 rows."
   expect line_at(edit at_loom, 130) == "Drifting: 2 ends narrower than the mark at 132."
 }
 

@@ -157,7 +157,7 @@ test "a sample weaves its swatch at a tag of any kind or between them, eased or 
   set_time_limit(2m)
   var weaver = weaving(:fish)
   weaver.eases = eases
-  for rows_before, width in [87, 109, 117, 132, 177, 178, 237] {
+  for rows_before, width in [87, 102, 109, 117, 132, 177, 178, 237] {
     weaver.set_width(200)
     weave_rows(edit weaver, rows_before)
     expect_swatch(edit weaver, Sample { picture: Pattern.stars.picture(0), width })
