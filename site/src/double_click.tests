@@ -1,5 +1,7 @@
-import test_tabs { BrowserTab, css, wait }
+import random
+import test_tabs { BrowserTab, css, open_tab, wait }
 import ./craft/patterns { Pattern }
+import ./craft/skein { Skein }
 import ./keeping { keep_at, on_sample }
 import ./looking { open_page }
 import ./saving { indigo_skein, make_indigo_skein, saved_skein }
@@ -31,4 +33,77 @@ test "a double click on a sample's button doesn't tie the skein behind the book"
   wait(1s)
   click_again(tab)
   expect tab.count(css("dialog")) == 0 and tab.is_enabled("Cut the ties")
+}
+
+type Sheet = book | plan | help | question
+
+// A way to close a sheet, by one of its buttons or else by its backdrop.
+data Exit { sheet: Sheet, button: Text? }
+
+fn exits(width: Int) -> List<Exit> {
+  [
+    Exit { sheet: :book, button: on_sample(width, "Weave") },
+    Exit { sheet: :book, button: on_sample(width, "Put on the frame") },
+    Exit { sheet: :book, button: "Close" },
+    Exit { sheet: :book, button: none },
+    Exit { sheet: :plan, button: "Back to the book" },
+    Exit { sheet: :plan, button: none },
+    Exit { sheet: :help, button: "Back to the loom" },
+    Exit { sheet: :help, button: none },
+    Exit { sheet: :question, button: "Cancel" },
+    Exit { sheet: :question, button: "Remove it" },
+  ]
+}
+
+// Returns the sheet's element.
+fn open_sheet(tab: BrowserTab, sheet: Sheet, width: Int) -> Text {
+  tab.click(if sheet == :help { "How it works" } else { "Sample book" })
+  if sheet == :plan { tab.click(on_sample(width, "Tying plan")) }
+  if sheet == :question { tab.click(on_sample(width, "Remove")) }
+  wait(1s)
+  css(if sheet == :plan { "dialog[aria-labelledby=plan-title]" } else { "dialog" })
+}
+
+// `share` says how far down the window a click on the backdrop is.
+fn leave(tab: BrowserTab, way: Exit, width: Int, height: Int, share: F64, is_double: Bool) {
+  sheet = open_sheet(tab, way.sheet, width)
+  if way.button is none {
+    box = tab.bounding_box(sheet)
+    tab.point_at(sheet, -min(box.x / 2.0, 60.0), share * F64(height) - box.y)
+  }
+
+  target = way.button else sheet
+  if is_double { tab.double_click(target) } else { tab.click(target) }
+  wait(1s)
+}
+
+fn outcome(tab: BrowserTab) -> (Text, Skein?, List<Text>) {
+  (tab.screen(), saved_skein(tab), tab.texts(css(":focus")))
+}
+
+test "a double click that closes any sheet does just what one click does, whatever lies behind" {
+  set_time_limit(8m)
+  (once, twice) = (open_tab("/", browser: "once"), open_tab("/", browser: "twice"))
+  for tab in [once, twice] {
+    for width in 100..104 { keep_at(tab, width) }
+  }
+
+  var rng = random.new(1)
+  for (across, down) in [(1100, 700), (390, 800), (768, 900), (1920, 1080)] {
+    width = 100 + rng.below(4)
+    for way in exits(width) {
+      share = 0.1 + 0.8 * rng.float()
+      for tab in [once, twice] {
+        tab.resize(across, down)
+        leave(tab, way, width, down, share, tab == twice)
+      }
+
+      expect outcome(twice) == outcome(once)
+      for tab in [once, twice] {
+        if way.sheet is :plan | :question { tab.click("Close") }
+        wait(1s)
+        if way.button == "Remove it" { keep_at(tab, width) }
+      }
+    }
+  }
 }
