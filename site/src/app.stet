@@ -6,6 +6,7 @@ import widgets/dialog
 import widgets/toasts
 import widgets/tooltips
 import ./bench_panel { BenchPanel }
+import ./double_click
 import ./help { Help }
 import ./loom_panel { LoomPanel }
 import ./magnifier
@@ -55,7 +56,7 @@ task play {
 }
 
 view Page() {
-  <main class="dark" on.keydown={help.press(event)}>
+  <main class="dark" on.mount={double_click.listen()} on.keydown={help.press(event)}>
     <canvas
       role="img"
       aria-label="A workshop, with a skein on a tying frame and a loom that weaves it into cloth"

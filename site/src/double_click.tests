@@ -8,8 +8,15 @@ import ./saving { indigo_skein, make_indigo_skein, saved_skein }
 
 with test_tabs
 
-// The pointer stays where it is.
-fn click_again(tab: BrowserTab) {
+const four_widths: List<Int> = [100, 101, 102, 103]
+
+// The reload clears the notices away.
+fn keep_quietly(tab: BrowserTab, widths: [Int]) {
+  for width in widths { keep_at(tab, width) }
+  tab.reload()
+}
+
+fn click_in_place(tab: BrowserTab) {
   tab.pointer_down()
   tab.pointer_up()
 }
@@ -18,8 +25,7 @@ test "a double click on a sample's button doesn't tie the skein behind the book"
   set_time_limit(8m)
   tab = open_page()
   make_indigo_skein(tab)
-  for width in 100..104 { keep_at(tab, width) }
-  tab.reload()
+  keep_quietly(tab, four_widths)
   tab.click("Fish")
   wait(22s)
   tab.click("Sample book")
@@ -31,7 +37,7 @@ test "a double click on a sample's button doesn't tie the skein behind the book"
   tab.double_click(on_sample(103, "Put on the frame"))
   expect tab.is_disabled("Cut the ties") and saved_skein(tab) == Pattern.stars.picture(0).dyed()
   wait(1s)
-  click_again(tab)
+  click_in_place(tab)
   expect tab.count(css("dialog")) == 0 and tab.is_enabled("Cut the ties")
 }
 
@@ -72,8 +78,8 @@ fn leave(tab: BrowserTab, way: Exit, width: Int, height: Int, share: F64, is_dou
     tab.point_at(sheet, -min(box.x / 2.0, 60.0), share * F64(height) - box.y)
   }
 
-  target = way.button else sheet
-  if is_double { tab.double_click(target) } else { tab.click(target) }
+  if way.button is some(button) { tab.hover(button) }
+  if is_double { tab.double_click(way.button else sheet) } else { click_in_place(tab) }
   wait(1s)
 }
 
@@ -84,13 +90,10 @@ fn outcome(tab: BrowserTab) -> (Text, Skein?, List<Text>) {
 test "a double click that closes any sheet does just what one click does, whatever lies behind" {
   set_time_limit(8m)
   (once, twice) = (open_tab("/", browser: "once"), open_tab("/", browser: "twice"))
-  for tab in [once, twice] {
-    for width in 100..104 { keep_at(tab, width) }
-  }
-
+  for tab in [once, twice] { keep_quietly(tab, four_widths) }
   var rng = random.new(1)
   for (across, down) in [(1100, 700), (390, 800), (768, 900), (1920, 1080)] {
-    width = 100 + rng.below(4)
+    width = four_widths[rng.below(4)]
     for way in exits(width) {
       share = 0.1 + 0.8 * rng.float()
       for tab in [once, twice] {
@@ -102,8 +105,49 @@ test "a double click that closes any sheet does just what one click does, whatev
       for tab in [once, twice] {
         if way.sheet is :plan | :question { tab.click("Close") }
         wait(1s)
-        if way.button == "Remove it" { keep_at(tab, width) }
+        if way.button == "Remove it" { keep_quietly(tab, [width]) }
       }
     }
+  }
+}
+
+fn open_book_of_four() -> BrowserTab {
+  tab = open_tab("/")
+  tab.resize(1100, 700)
+  keep_quietly(tab, four_widths)
+  tab.click("Sample book")
+  tab
+}
+
+// Where the middle of a control is, from the skein's corner.
+fn on_skein(tab: BrowserTab, control: Str) -> (F64, F64) {
+  (button, behind) = (tab.bounding_box(control), tab.bounding_box(css("#skein")))
+  (button.x + button.width / 2.0 - behind.x, button.y + button.height / 2.0 - behind.y)
+}
+
+test "a slow or unsteady double click is dropped too, but not a click elsewhere" {
+  set_time_limit(8m)
+  tab = open_book_of_four()
+  (x, y) = on_skein(tab, on_sample(103, "Weave"))
+  tab.click(on_sample(103, "Weave"))
+  wait(500ms)
+  tab.point_at(css("#skein"), x + 4.0, y - 3.0)
+  click_in_place(tab)
+  expect tab.is_disabled("Cut the ties")
+  tab.point_at(css("#skein"), x + 20.0, y)
+  click_in_place(tab)
+  expect tab.is_enabled("Cut the ties")
+}
+
+test "a double tap doesn't go through the book either" {
+  set_time_limit(8m)
+  tab = open_book_of_four()
+  (x, y) = on_skein(tab, on_sample(103, "Weave"))
+  tab.tap(on_sample(103, "Weave"))
+  for is_late in [false, true] {
+    tab.finger_down(css("#skein"), x + 12.0, y - 9.0)
+    tab.finger_up()
+    expect tab.is_enabled("Cut the ties") == is_late
+    wait(1s)
   }
 }
