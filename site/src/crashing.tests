@@ -1,0 +1,46 @@
+// Plays out a crash as Stet's storage has one: the browser goes back to what it had written to
+// disk, and `:unsent` is put right a moment after the page opens. test/crash.mjs has a real one.
+import json
+import test_tabs { BrowserTab, TabStorageArea, css, open_blank_tab, wait }
+import ./craft/skein { Skein }
+import ./saving { indigo_skein, saved_skein }
+
+with test_tabs
+
+type Change = nothing | tie | dip | new_skein
+
+fn make(tab: BrowserTab, change: Change) {
+  match change {
+    :nothing => {}
+    :tie => tab.press_in(css("#skein > div"), "space")
+    :dip => tab.click("Dip in madder")
+    :new_skein => tab.click("New skein")
+  }
+}
+
+fn copy_area(area: TabStorageArea, from: BrowserTab, to: BrowserTab) {
+  for key in from.stored_keys(area) { to.store(area, key, from.stored(area, key)) }
+}
+
+// What the page shows, and the whole of its skein, which a dip gets it to save.
+fn opening(tab: BrowserTab) -> (Text, Skein?) {
+  shown = tab.screen()
+  tab.click("Dip in walnut")
+  (shown, saved_skein(tab))
+}
+
+test "after a crash the page opens as after a reload, whatever had reached the disk" {
+  set_time_limit(8m)
+  (tab, crashed) = (open_blank_tab(), open_blank_tab(browser: "crashed"))
+  if each(false, true) { tab.store(:local, "skein", json.encode(indigo_skein())) }
+  tab.visit("/")
+  make(tab, each(Change.nothing, Change.tie, Change.new_skein))
+  for area in [TabStorageArea.local, :unsent] { copy_area(area, tab, crashed) }
+  make(tab, each(Change.dip, Change.new_skein))
+
+  crashed.visit("/")
+  wait(200ms)
+  copy_area(:unsent, tab, crashed)
+  tab.reload()
+  expect opening(crashed) == opening(tab)
+}
