@@ -15,10 +15,17 @@ import ./sample_book
 import ./scene/scene { Scene }
 import ./shelf
 import ./studio
+import ./unfinished
+import ./workshop/bench { Bench }
 
 // A sample never changes or leaves the book, unless the student renames it or agrees to remove it.
-claim never uses Storage.set except [shelf.keep, shelf.rename, shelf.remove, studio.save_skein]
+claim never uses Storage.set except [shelf.keep, shelf.rename, shelf.remove, unfinished.save]
 claim before shelf.remove(_) { dialog.confirm returned true }
+
+// The only skein that's ever saved is one that the bench has given as the student's change.
+claim before unfinished.save(work) {
+  any Bench.take_to_save returned some(given) { given == work }
+}
 
 // A hidden tab gets no frames, so the gap between two is limited.
 const longest_step = 0.25

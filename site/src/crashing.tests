@@ -1,7 +1,7 @@
 // Plays out a crash as Stet's storage has one: the browser goes back to what it had written to
 // disk, and `:unsent` is put right a moment after the page opens. test/crash.mjs has a real one.
 import json
-import test_tabs { BrowserTab, TabStorageArea, css, open_blank_tab, wait }
+import test_tabs { BrowserTab, TabStorageArea, css, open_tab, wait }
 import ./craft/skein { Skein }
 import ./saving { indigo_skein, saved_skein }
 
@@ -31,14 +31,14 @@ fn opening(tab: BrowserTab) -> (Text, Skein?) {
 
 test "after a crash the page opens as after a reload, whatever had reached the disk" {
   set_time_limit(8m)
-  (tab, crashed) = (open_blank_tab(), open_blank_tab(browser: "crashed"))
+  (tab, crashed) = (open_tab("/"), open_tab("/", browser: "crashed"))
   if each(false, true) { tab.store(:local, "skein", json.encode(indigo_skein())) }
-  tab.visit("/")
+  tab.reload()
   make(tab, each(Change.nothing, Change.tie, Change.new_skein))
   for area in [TabStorageArea.local, :unsent] { copy_area(area, tab, crashed) }
   make(tab, each(Change.dip, Change.new_skein))
 
-  crashed.visit("/")
+  crashed.reload()
   wait(200ms)
   copy_area(:unsent, tab, crashed)
   tab.reload()

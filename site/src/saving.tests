@@ -1,26 +1,26 @@
 // Helpers for tests of the student's saved skein.
 import json
-import test_tabs { BrowserTab, open_blank_tab }
+import test_tabs { BrowserTab, open_tab }
 import ./craft/samples { resisted }
 import ./craft/skein { Skein }
 import ./looking { stroke }
 
 pub fn saved_skein(tab: BrowserTab) -> Skein? {
-  json.try_decode<Skein>(try tab.stored(:local, "skein"))
+  json.try_decode<Skein>(try tab.stored(:unsent, "skein"))
 }
 
 // Empties the place where the skein is saved, so that any save during `steps` shows.
 pub fn is_saved_by(tab: BrowserTab, steps: fn()) -> Bool {
-  tab.store(:local, "skein", none)
+  tab.store(:unsent, "skein", none)
   steps()
   saved_skein(tab) is not none
 }
 
 // Opens the page with this skein on the frame and its thread on the loom, which needs no GPU.
 pub fn open_weaving(work: Skein) -> BrowserTab {
-  tab = open_blank_tab()
-  tab.store(:local, "skein", json.encode(work))
-  tab.visit("/")
+  tab = open_tab("/")
+  tab.store(:unsent, "skein", json.encode(work))
+  tab.reload()
   tab.click("Weave it")
   tab
 }

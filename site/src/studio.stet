@@ -1,10 +1,10 @@
 // The page's state, and everything that can be done to it.
-import storage
 import ./craft/dye { Dye }
 import ./craft/loom
 import ./craft/patterns { Pattern }
 import ./craft/sample { Sample }
 import ./craft/skein { Skein, Spot }
+import ./unfinished
 import ./workshop/bench { Bench }
 import ./workshop/opening
 import ./workshop/teacher { Teacher }
@@ -14,19 +14,20 @@ pub var at_loom = opening.at_loom()
 pub var at_bench = opening.at_bench()
 pub var teacher = Teacher(u32.wrap(Random.below(1_000_000)))
 
-// The skein as the student last left it.
-live unfinished = storage.slot("skein", Skein())
-
 pub fn step(seconds: F32) {
   @at_bench.step(seconds)
   @at_loom.step(seconds)
   @teacher.step(edit @at_bench, edit @at_loom, seconds)
 }
 
-// Someone who has asked for less motion finds the workshop at rest.
+// Someone who has asked for less motion finds the workshop at rest. After a crash, this starts
+// again once the student's skein has been put back.
 task open_up {
-  has_own_work = @unfinished.value != Skein()
-  if has_own_work { @at_bench = Bench(@unfinished.value) }
+  restart on unfinished.left_last_time
+
+  has_own_work = unfinished.left_last_time != Skein()
+  @at_bench = if has_own_work { Bench(unfinished.left_last_time) } else { opening.at_bench() }
+  @teacher.stand_back()
   if Window.matches_media("(prefers-reduced-motion: reduce)") {
     @at_loom.is_paused = true
   } else if not has_own_work {
@@ -51,7 +52,7 @@ pub fn set_demonstrating(is_wanted: Bool) {
 
 // The bench says what's to be saved, since it knows whose the skein is.
 fn save_skein() {
-  if @at_bench.take_to_save() is some(work) { @unfinished.set(work) }
+  if @at_bench.take_to_save() is some(work) { unfinished.save(work) }
 }
 
 // No handler forgets to save a change.

@@ -1,3 +1,5 @@
+import codec
+import json
 import test_tabs { BrowserTab, becomes_true, css, open_tab, wait }
 import ./keeping { choose }
 import ./looking { draw, on_spot, open_page, stroke }
@@ -163,6 +165,40 @@ test "if the saved skein can't be read, the page opens as on a first visit" {
     tab.reload()
     expect is_first_visit(tab)
   }
+
+  // Nor does a skein that an earlier version saved stand in for it.
+  tab.store(:local, "skein", json.encode(indigo_skein()))
+  tab.store(:unsent, "skein", "not a skein")
+  tab.reload()
+  expect is_first_visit(tab)
+}
+
+test "a skein that an earlier version saved opens, until New skein takes its place" {
+  set_time_limit(8m)
+  tab = open_tab("/")
+  shades = codec.base64(indigo_skein().shades)
+  ties = indigo_skein().ties.map(is_tied => "{is_tied}").join(",")
+  tab.store(:local, "skein", "\{\"shades\":\"{shades}\",\"ties\":[{ties}]}")
+  tab.reload()
+  expect tab.is_disabled("Undo") and not tab.is_checked("Let her carry on")
+  tab.click("Cut the ties")
+  tab.click("Undo")
+  expect saved_skein(tab) == indigo_skein()
+  tab.click("New skein")
+  tab.reload()
+  expect is_first_visit(tab)
+}
+
+test "tabs that save in turn leave each other's frames alone, and the last to change is saved" {
+  set_time_limit(8m)
+  (first, second, idle) = (open_tab("/"), open_tab("/"), open_tab("/"))
+  first.click("New skein")
+  first.press_in(css("#skein > div"), "space")
+  second.click("Dip in madder")
+  expect first.is_visible("Now choose a jar. What's tied will stay white.")
+  first.click("Dip in indigo")
+  expect second.is_enabled("Undo") and second.is_disabled("Cut the ties") and is_first_visit(idle)
+  expect saved_skein(idle) is some(work) and work.ties.has(true)
 }
 
 test "the bench still works if the browser won't save, and the page says so" {
