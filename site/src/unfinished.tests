@@ -1,6 +1,9 @@
 import test_tabs { BrowserTab, css, open_tab, wait }
+import ./craft/patterns { Pattern }
+import ./craft/skein
 import ./looking { stroke }
 import ./saving { saved_skein }
+import ./workshop/bench { Bench }
 
 with test_tabs
 
@@ -28,6 +31,72 @@ test "the page says that the skein isn't saved, until a change to it is" {
   expect not tab.is_visible(warning())
   tab.reload()
   expect saved_skein(tab)?.ties.count(is_tied => is_tied) == 2 + 3 + 4
+}
+
+type Move = tie | dip | new_skein | undo | fill | free | pause | other_tab
+type Moves = List<Move> where it.size <= 14
+
+// With no GPU the clock stands still at the bench, so a skein that's dipped stays in the vat.
+test "the warning shows just while the latest change is unsaved, whatever happens meanwhile" (
+  moves: Moves,
+) {
+  set_time_limit(8m)
+  (tab, other) = (open_tab("/"), open_tab("/"))
+  tab.click("New skein")
+  tab.click("Fine")
+  tab.type("Fold", "No fold")
+  tab.set_storage_full(true)
+  var frame = Bench(Pattern.stars.picture(0).dyed()), is_unsaved = false
+  frame.start_afresh()
+  for move in moves {
+    before = copy frame.work
+    match move {
+      :tie => {
+        tab.press_in(css("#skein > div"), "space")
+        frame.begin_step()
+        frame.set_ties([skein.spot_at(30, 16)], true)
+      }
+      :dip => {
+        tab.press("2")
+        frame.dip(:madder)
+      }
+      :new_skein => {
+        tab.click("New skein")
+        frame.start_afresh()
+      }
+      :undo => {
+        tab.press("ctrl+z")
+        frame.undo()
+      }
+      :fill | :free => tab.set_storage_full(move == :fill)
+      :pause => wait(1m)
+      :other_tab => {
+        other.click("New skein")
+        other.press("3")
+      }
+    }
+
+    if frame.work != before or move == :new_skein { is_unsaved = saved_skein(tab) != frame.work }
+    dismiss_notices(tab)
+    expect tab.is_visible(warning()) == is_unsaved
+  }
+}
+
+test "in a window of any shape, the warning covers no control and moves nothing" {
+  set_time_limit(8m)
+  (tab, saving) = (open_tab("/"), open_tab("/", browser: "saving"))
+  tab.set_storage_full(true)
+  for either in [tab, saving] { either.click("Dip in madder") }
+  controls = css("main :is(button, input, select, label, #skein):not([role=alert] *)")
+  for width in [320, 390, 600, 899, 900, 1100, 1920] {
+    for height in [340, 600, 700, 1080] {
+      for either in [tab, saving] { either.resize(width, height) }
+      (box, boxes) = (tab.bounding_box(warning()), tab.bounding_boxes(controls))
+      expect not boxes.any(control => control.overlaps(box))
+      expect box.x >= 0.0 and box.x + box.width <= F64(width)
+      expect boxes == saving.bounding_boxes(controls)
+    }
+  }
 }
 
 test "the warning doesn't cover Keep this cloth" {
