@@ -3,6 +3,7 @@ import icons { Icon }
 import ./arrow_pad { ArrowPad }
 import ./craft/dye { Dye }
 import ./studio
+import ./unfinished
 import ./workshop/brush { Brush, Fold, Touch }
 
 pub view BenchPanel() {
@@ -11,6 +12,11 @@ pub view BenchPanel() {
     <div class="bench-room">
       <div id="bench">
         <SkeinSurface/>
+        if unfinished.is_unsaved {
+          <p class="unsaved" role="alert">
+            <b>"Your skein isn't saved."</b>" The browser's storage is full or switched off."
+          </p>
+        }
         <Jars/>
       </div>
     </div>

@@ -4,7 +4,8 @@ import storage
 import ./craft/skein { Skein }
 
 // Unlike `:local`, this area outlasts a crash of the browser.
-live kept = storage.slot("skein", Skein(), area: :unsent, on.outside_change: recover())
+live kept =
+  storage.slot("skein", Skein(), area: :unsent, shows_notice: false, on.outside_change: recover())
 
 // Earlier versions of the page saved it here. That counts until a skein is saved in the new place.
 live earlier = storage.slot("skein", Skein())
@@ -17,6 +18,9 @@ var is_changed_here = false
 
 // The skein that was saved before this page opened, or else a white one.
 pub var left_last_time = read()
+
+// Whether the browser refused the student's latest change in this tab.
+pub var is_unsaved = false
 
 fn read() -> Skein {
   if @kept.found is none and not @kept.is_unreadable { @earlier.value } else { @kept.value }
@@ -31,4 +35,5 @@ pub fn save(work: Skein) {
   @is_changed_here = true
   _ = Storage.set(:local, stamp_key, page.uuid())
   @kept.set(work)
+  @is_unsaved = @kept.has_failed
 }

@@ -42,11 +42,11 @@ test "the warning shows just while the latest change is unsaved, whatever happen
 ) {
   set_time_limit(8m)
   (tab, other) = (open_tab("/"), open_tab("/"))
-  tab.click("New skein")
   tab.click("Fine")
   tab.type("Fold", "No fold")
+  tab.click("New skein")
   tab.set_storage_full(true)
-  var frame = Bench(Pattern.stars.picture(0).dyed()), is_unsaved = false
+  var frame = Bench(Pattern.stars.picture(0).dyed()), is_refused = false
   frame.start_afresh()
   for move in moves {
     before = copy frame.work
@@ -76,9 +76,9 @@ test "the warning shows just while the latest change is unsaved, whatever happen
       }
     }
 
-    if frame.work != before or move == :new_skein { is_unsaved = saved_skein(tab) != frame.work }
+    if frame.work != before or move == :new_skein { is_refused = saved_skein(tab) != frame.work }
     dismiss_notices(tab)
-    expect tab.is_visible(warning()) == is_unsaved
+    expect tab.is_visible(warning()) == is_refused
   }
 }
 
