@@ -15,10 +15,10 @@
   cursor: crosshair; touch-action: none; user-select: none; --label-bottom: -2.2em;
 }
 
-/* The warning lies over the vat, between the skein and the jars, where there's no control. */
+/* The warning lies just above the skein, where there's no control, and where a phone shows it too. */
 .unsaved {
-  position: absolute; inset: auto 0 calc(54 * var(--end)); margin: 0; padding: calc(2 * var(--end)) calc(4 * var(--end));
-  border-radius: 6px; font-size: clamp(10px, 8 * var(--end), 16px); line-height: 1.2; text-align: center;
+  position: absolute; inset: auto 0 calc(229 * var(--end)); margin: 0; padding: var(--end);
+  border-radius: 6px; font-size: clamp(10px, 7.5 * var(--end), 16px); line-height: 1.2; text-align: center;
   color: #fff8e8; background: #8c1f17;
 }
 .unsaved b { display: block; }

@@ -11,12 +11,12 @@ pub view BenchPanel() {
     <Tools/>
     <div class="bench-room">
       <div id="bench">
-        <SkeinSurface/>
         if unfinished.is_unsaved {
           <p class="unsaved" role="alert">
             <b>"Your skein isn't saved."</b>" The browser's storage is full or switched off."
           </p>
         }
+        <SkeinSurface/>
         <Jars/>
       </div>
     </div>

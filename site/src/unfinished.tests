@@ -107,3 +107,16 @@ test "the warning doesn't cover Keep this cloth" {
   stroke(tab, 3, 4, 4)
   expect not tab.bounding_box(warning()).overlaps(tab.bounding_box("Keep this cloth"))
 }
+
+test "on a phone, the warning is in view whether the skein is at the foot of the screen or its top" {
+  set_time_limit(8m)
+  tab = open_tab("/")
+  tab.resize(390, 800)
+  tab.set_storage_full(true)
+  stroke(tab, 3, 4, 4)
+  for down in [0.0, 2000.0] {
+    tab.scroll_by(css("#skein"), 0.0, down)
+    box = tab.bounding_box(warning())
+    expect box.y >= 0.0 and box.y + box.height <= 800.0
+  }
+}
