@@ -151,3 +151,22 @@ test "a double tap doesn't go through the book either" {
     wait(1s)
   }
 }
+
+test "a double tap beside the help doesn't move the slider behind it" {
+  set_time_limit(8m)
+  tab = open_tab("/")
+  tab.resize(1920, 1080)
+  slider = tab.bounding_box("Width")
+  (x, y) = (slider.width - 30.0, slider.height / 2.0)
+  tab.click("How it works")
+  wait(1s)
+  sheet = tab.bounding_box(css("dialog"))
+  tab.finger_down(css("dialog"), slider.x + x - sheet.x, slider.y + y - sheet.y)
+  tab.finger_up()
+  for width in ["177", "231"] {
+    tab.finger_down("Width", x, y)
+    tab.finger_up()
+    expect tab.value("Width") == width
+    wait(1s)
+  }
+}
