@@ -20,6 +20,20 @@ pub fn listen() {
   window.on_click(event => end_click(event), capture: true)
 }
 
+// A slider follows a finger's touch, and not its pointer. Listening for touches can hold up
+// scrolling, so it's done only while one may have to be dropped.
+task drop_touches {
+  run while @recent is not none
+
+  window.on_touchstart(
+    event => if @is_dropping { event.prevent_default() },
+    capture: true,
+    passive: false,
+  )
+
+  await sleep(longest_gap)
+}
+
 fn press(event: browser.PointerEvent) {
   @sheets_at_press = document.query_selector_all("dialog[open]").size
   @is_dropping = @recent is some(first) and @sheets_at_press < first.sheets and is_at(event, first)
