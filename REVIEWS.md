@@ -1,4 +1,5 @@
 # Reviews
+Bugs 1 to 4 have since been fixed, and the owner's questions answered, as README.md now says. Bug 5 is open.
 
 ## 2027-01-09, of 89afa69
 Columns and bundles are counted from 1, as on the charts.
