@@ -159,6 +159,7 @@ pub fn Bench.unwind(edit self, part_of: Step = :alone) -> Thread? {
   }
 
   claim result is none or not @work.ties.has(true)
+  claim part_of == :teaching or @owner == old @owner
 
   if @is_dipping() { return none }
   before = copy @work
