@@ -1,3 +1,4 @@
+import random
 import test_tabs { BrowserTab, css, open_tab, wait }
 import ./craft/patterns { Pattern }
 import ./craft/skein
@@ -34,12 +35,9 @@ test "the page says that the skein isn't saved, until a change to it is" {
 }
 
 type Move = tie | dip | new_skein | undo | fill | free | pause | other_tab
-type Moves = List<Move> where it.size <= 14
 
 // With no GPU the clock stands still at the bench, so a skein that's dipped stays in the vat.
-test "the warning shows just while the latest change is unsaved, whatever happens meanwhile" (
-  moves: Moves,
-) {
+test "the warning shows just while the latest change is unsaved, whatever happens meanwhile" {
   set_time_limit(8m)
   (tab, other) = (open_tab("/"), open_tab("/"))
   tab.click("Fine")
@@ -48,7 +46,9 @@ test "the warning shows just while the latest change is unsaved, whatever happen
   tab.set_storage_full(true)
   var frame = Bench(Pattern.stars.picture(0).dyed()), is_refused = false
   frame.start_afresh()
-  for move in moves {
+  var rng = random.new(1)
+  for _ in 0..1500 {
+    move = Move.all[rng.below(Move.all.size)]
     before = copy frame.work
     match move {
       :tie => {
