@@ -44,3 +44,19 @@ test "after a crash the page opens as after a reload, whatever had reached the d
   tab.reload()
   expect opening(crashed) == opening(tab)
 }
+
+// With storage full, "New skein" leaves no trace in the browser, and still has to count.
+test "a skein that's put back after a crash goes on the frame, unless New skein came first" {
+  set_time_limit(8m)
+  tab = open_tab("/")
+  is_replaced = each(false, true)
+  tab.set_storage_full(each(false, true))
+  if is_replaced { tab.click("New skein") }
+  tab.set_storage_full(false)
+  tab.store(:unsent, "skein", json.encode(indigo_skein()))
+  expect not tab.is_checked("Let her carry on")
+
+  var wanted = if is_replaced { Skein() } else { indigo_skein() }
+  wanted.dip(:walnut)
+  expect opening(tab).1 == wanted
+}

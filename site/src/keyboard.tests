@@ -1,5 +1,6 @@
 // Whatever a pointer can do or find out on the page, the keys can too.
 import test_tabs { BrowserTab, TestColor, css, open_tab, role, wait }
+import ./keeping { choose }
 import ./looking { color_on_loom, draw, on_spot, open_workshop }
 
 with test_tabs
@@ -117,4 +118,29 @@ test "the keys keep a cloth, and reach all that the book offers" {
   expect tab.has_text(css("dialog"), "There are none yet.")
   tab.press("escape")
   expect tab.is_focused("Sample book")
+}
+
+test "the keys dye and weave a thread of one shade, which has no tag to go to" {
+  set_time_limit(8m)
+  tab = open_workshop()
+  for jar in ["1", "4"] {
+    tab.press(jar)
+    wait(3s)
+  }
+
+  tab.press("p")
+  expect tab.is_visible("Weave") and not tab.is_visible("Pause")
+  tab.press("w")
+  expect tab.is_visible("Pause") and tab.count(css(".tag")) == 0
+  for key in [",", "."] {
+    tab.press(key)
+    expect tab.value("Width") == "177"
+  }
+
+  for _ in 0..61 { tab.press("]") }
+  expect tab.value("Width") == "237"
+  tab.click("Keep this cloth")
+  choose(tab, 237, "Tying plan")
+  expect tab.texts(css(".step"))
+    == ["1. Marigold Nothing to tie or untie.", "2. Walnut Nothing to tie or untie."]
 }

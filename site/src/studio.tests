@@ -1,7 +1,7 @@
 import codec
 import json
 import test_tabs { BrowserTab, becomes_true, css, open_tab, wait }
-import ./keeping { choose }
+import ./keeping { choose, keep_at, on_sample, remove_sample, widths }
 import ./looking { draw, on_spot, open_page, stroke }
 import ./saving { indigo_skein, make_indigo_skein, saved_skein }
 
@@ -208,4 +208,58 @@ test "the bench still works if the browser won't save, and the page says so" {
   tab.click("Dip in madder")
   expect tab.is_enabled("Undo") and saved_skein(tab) is none
   expect tab.screen().contains("saved")
+}
+
+test "Undo takes back just 50 strokes, and the five before them are saved" {
+  set_time_limit(8m)
+  tab = open_tab("/")
+  tab.click("New skein")
+  tab.click("Fine")
+  tab.type("Fold", "No fold")
+  for column in 0..55 { stroke(tab, column, column, 16) }
+  for _ in 0..50 {
+    expect tab.is_enabled("Undo")
+    tab.click("Undo")
+  }
+
+  expect tab.is_disabled("Undo")
+  tab.reload()
+  var five_ties = Skein()
+  for column in 0..5 { five_ties.set_tie(16 * 61 + column, true) }
+  expect saved_skein(tab) == five_ties and tab.is_enabled("Cut the ties")
+}
+
+test "undoing the student's own change to the teacher's flames saves the flames" {
+  set_time_limit(8m)
+  tab = open_with_indigo_skein()
+  tab.click("Flames")
+  wait(22s)
+  stroke(tab, 3, 3, 4)
+  tab.click("Undo")
+  tab.reload()
+  expect saved_skein(tab) == finished(:flames) and tab.is_disabled("Cut the ties")
+  expect tab.is_disabled("Undo") and not tab.is_checked("Let her carry on")
+  tab.click("Weave it")
+  expect tab.is_visible("Lined up: 68% of the thread repeats after 360 ends, which is 2 rows.")
+}
+
+test "removing a sample leaves the others, their names and the saved skein" {
+  set_time_limit(8m)
+  tab = open_page()
+  for width in [100, 132, 178] { keep_at(tab, width) }
+  tab.click("Sample book")
+  for (width, name) in [(100, "One"), (132, "Two"), (178, "Three")] {
+    tab.type(on_sample(width, "Name"), name)
+  }
+
+  tab.click("Close")
+  wait(6s)
+  make_indigo_skein(tab)
+  tab.click("Sample book")
+  remove_sample(tab, 132)
+  tab.reload()
+  expect_indigo_skein(tab)
+  tab.click("Sample book")
+  expect widths(tab).map(width => (width, tab.value(on_sample(width, "Name"))))
+    == [(178, "Three"), (100, "One")]
 }

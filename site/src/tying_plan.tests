@@ -4,7 +4,7 @@ import ./craft/dye { Dye, Shade }
 import ./craft/patterns { Pattern }
 import ./craft/recipe { Picture }
 import ./craft/skein
-import ./keeping { choose }
+import ./keeping { choose, keep_at }
 import ./looking { hue, open_page, open_workshop, stroke }
 import ./png_reading { Png }
 import ./scene/colors
@@ -392,5 +392,23 @@ test "the book and a plan fit a phone, even with a long name" {
       expect tab.bounding_boxes(css("dialog")).all(box => 0.0 <= box.x <= F64(width) - box.width)
       tab.press("escape")
     }
+  }
+}
+
+test "a blank name is Untitled on a plan and its file, and a long one is cut short only on the file" {
+  set_time_limit(8m)
+  tab = open_tab("/")
+  keep_at(tab, 132)
+  tab.click("Sample book")
+  for at, (name, title, on_file) in [
+    ("   ", "Untitled", "Untitled"),
+    ("W".repeat(130), "W".repeat(130), "W".repeat(120)),
+  ] {
+    tab.type("Name", name)
+    tab.click("Tying plan")
+    expect tab.texts(css("#plan-title")) == ["Tying plan: {title}"]
+    _ = downloaded(tab)
+    expect tab.downloads()[at].name == "Tying plan for {on_file} at 132.png"
+    tab.click("Back to the book")
   }
 }

@@ -2,7 +2,8 @@ import random
 import test_tabs { BrowserTab, css, open_tab, wait }
 import ./craft/patterns { Pattern }
 import ./craft/skein
-import ./looking { stroke }
+import ./keeping { widths_in_book }
+import ./looking { open_page, stroke }
 import ./saving { saved_skein }
 import ./workshop/bench { Bench }
 
@@ -119,4 +120,22 @@ test "on a phone, the warning is in view whether the skein is at the foot of the
     box = tab.bounding_box(warning())
     expect box.y >= 0.0 and box.y + box.height <= 800.0
   }
+}
+
+test "the warning outlasts freed storage, the teacher's work and a kept cloth, but not a reload" {
+  set_time_limit(8m)
+  tab = open_page()
+  tab.set_storage_full(true)
+  stroke(tab, 3, 9, 4)
+  tab.set_storage_full(false)
+  wait(1m)
+  expect tab.is_visible(warning())
+  tab.click("Fish")
+  wait(22s)
+  for control in ["Weave it", "Keep this cloth"] { tab.click(control) }
+  expect tab.is_visible(warning())
+
+  tab.reload()
+  expect not tab.is_visible(warning()) and saved_skein(tab) is none
+  expect tab.is_checked("Let her carry on") and widths_in_book(tab) == [177]
 }
