@@ -36,73 +36,47 @@ task open_up {
 }
 
 pub fn ask_for(pattern: Pattern) {
-  @at_bench.begin_step()
+  @at_bench.begin_undo_group()
   @teacher.make(pattern)
 }
 
 pub fn set_demonstrating(is_wanted: Bool) {
   if not is_wanted { return @teacher.stand_back() }
   @at_loom.is_paused = false
-  @at_bench.begin_step()
+  @at_bench.begin_undo_group()
   @teacher.demonstrate(@at_loom)
 }
 
 // ## At the bench
-// The teacher stands back as soon as the student touches anything here.
 
-// The bench says what's to be saved, since it knows whose the skein is.
-fn save_skein() {
+// The teacher stands back as soon as the student touches anything here. The bench then says what's
+// to be saved, since it knows whose the skein is.
+fn by_student<R>(act: fn(edit Bench) -> R) -> R {
+  @teacher.stand_back()
+  outcome = act(edit @at_bench)
   if @at_bench.take_to_save() is some(work) { unfinished.save(work) }
+  outcome
 }
 
 // No handler forgets to save a change.
 tested claim @at_bench.to_save is none
 
-pub fn begin_stroke() {
-  @teacher.stand_back()
-  @at_bench.begin_step()
-}
+pub fn begin_stroke() { by_student(it => it.begin_undo_group()) }
 
-pub fn set_ties(spots: [Spot], is_tied: Bool) {
-  @teacher.stand_back()
-  @at_bench.set_ties(spots, is_tied)
-  save_skein()
-}
+pub fn set_ties(spots: [Spot], is_tied: Bool) { by_student(it => it.set_ties(spots, is_tied)) }
 
-pub fn dip(bath: Dye) {
-  @teacher.stand_back()
-  @at_bench.dip(bath)
-  save_skein()
-}
+pub fn dip(bath: Dye) { by_student(it => it.dip(bath)) }
 
-pub fn cut_ties() {
-  @teacher.stand_back()
-  @at_bench.cut_ties()
-  save_skein()
-}
+pub fn cut_ties() { by_student(it => it.cut_ties()) }
 
-pub fn start_afresh() {
-  @teacher.stand_back()
-  @at_bench.start_afresh()
-  save_skein()
-}
+pub fn start_afresh() { by_student(it => it.start_afresh()) }
 
-pub fn put_on_frame(kept: Sample) {
-  @teacher.stand_back()
-  @at_bench.put_on(kept.picture.dyed())
-  save_skein()
-}
+pub fn put_on_frame(kept: Sample) { by_student(it => it.put_on(kept.picture.dyed())) }
 
-pub fn undo() {
-  @teacher.stand_back()
-  @at_bench.undo()
-  save_skein()
-}
+pub fn undo() { by_student(it => it.undo()) }
 
 pub fn weave_skein() {
-  @teacher.stand_back()
-  weft = @at_bench.unwind() else return
-  save_skein()
+  weft = by_student(it => it.unwind()) else return
   @at_loom.knot_on(weft)
   show_loom()
 }

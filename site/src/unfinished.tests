@@ -54,7 +54,7 @@ test "the warning shows just while the latest change is unsaved, whatever happen
     match move {
       :tie => {
         tab.press_in(css("#skein > div"), "space")
-        frame.begin_step()
+        frame.begin_undo_group()
         frame.set_ties([skein.spot_at(30, 16)], true)
       }
       :dip => {

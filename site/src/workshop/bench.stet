@@ -10,25 +10,52 @@ pub const dip_seconds: F32 = 2.2
 // `seconds` goes on counting after the frame is back up, while the thread drips and dries.
 pub data Dip { before: List<Shade>, seconds: F32 = 0.0 }
 
+pub type Person = student | teacher
+
+// What's done to the skein. An Undo names the owner of the skein that it brings back.
+type Change = tie | dip | cut | weave | replace | undo(Person)
+
+// Whose the skein is after a change. `is_altered` says whether it's any different for that.
+table owner_after(change: Change, by: Person, is_altered: Bool, owner: Person) -> Person {
+  :undo(earlier) | _        | _     | _ => earlier
+  :replace       | :student | _     | _ => :student
+  :weave         | :student | _     | _ => owner
+  _              | _        | true  | _ => by
+  _              | _        | false | _ => owner
+}
+
+// Whether the skein is saved after a change. `is_students` says whether it's the student's, either
+// before the change or after it. A skein that she chooses is saved even if it's just like the last.
+table is_saved(change: Change, by: Person, is_altered: Bool, is_students: Bool) -> Bool {
+  _        | :teacher | _    | _    => false
+  :replace | :student | _    | _    => true
+  _        | :student | true | true => true
+  _        | :student | _    | _    => false
+}
+
 // Undo takes back a whole stroke at once, and likewise all that the teacher does for one request.
 // She can go on all day, and would otherwise push the student's own skein out of Undo's reach.
-pub type Step = alone | stroke | teaching
+type UndoGroup = stroke | request
 
-pub type Owner = student | teacher
+table undo_group(change: Change, by: Person) -> UndoGroup? {
+  _    | :teacher => :request
+  :tie | :student => :stroke
+  _    | :student => none
+}
 
 // Undo brings a skein back as whoever's it was.
-data Earlier { work: Skein, owner: Owner }
+data Earlier { work: Skein, owner: Person }
 
 // `to_save` is the skein as the student's last change left it, until the page has taken that.
-// `open_step` is what the last change was part of, unless that has since been ended.
+// `open_group` is the group that the last change was part of, unless that has since been ended.
 pub type Bench {
   pub readonly work: Skein,
-  pub readonly owner: Owner,
+  pub readonly owner: Person,
   pub readonly to_save: Skein? = none,
   pub readonly vat: Dye = :indigo,
   pub readonly last_dip: Dip? = none,
   history: undo.History<Earlier> = undo.History<Earlier>.new(max_steps: 50),
-  open_step: Step = :alone,
+  open_group: UndoGroup? = none,
 }
   // Short of going back to another skein, nothing changes the shade of a spot that's tied.
   claim every method except [undo, start_afresh, put_on] {
@@ -61,7 +88,7 @@ pub type Bench {
     old @owner == :student or @owner == :teacher
   }
 
-pub fn Bench.new(take work: Skein = Skein(), owner: Owner = :student) -> Bench {
+pub fn Bench.new(take work: Skein = Skein(), owner: Person = :student) -> Bench {
   claim result.work == work and not result.is_dipping()
   claim result.owner == owner and result.to_save is none
 
@@ -75,11 +102,11 @@ pub fn Bench.take_to_save(edit self) -> Skein? {
 }
 
 // A touch that changes nothing leaves the skein whoever's it was, and saves nothing.
-spec fn Bench.goes_to_changer(self, earlier: Bench, part_of: Step) -> Bool {
+spec fn Bench.goes_to_changer(self, earlier: Bench, by: Person) -> Bool {
   if @work == earlier.work {
     @owner == earlier.owner and @to_save == earlier.to_save
   } else {
-    (@owner == :teacher) == (part_of == :teaching)
+    @owner == by
   }
 }
 
@@ -97,27 +124,27 @@ pub fn Bench.step(edit self, seconds: F32) {
 }
 
 // What comes next is undone apart from what went before, even if it's of the same kind.
-pub fn Bench.begin_step(edit self) {
+pub fn Bench.begin_undo_group(edit self) {
   claim @work == old @work
 
-  @open_step = :alone
+  @open_group = none
 }
 
-pub fn Bench.set_ties(edit self, spots: [Spot], is_tied: Bool, part_of: Step = :stroke) {
+pub fn Bench.set_ties(edit self, spots: [Spot], is_tied: Bool, by: Person = :student) {
   claim every spot in 0..skein.spot_count {
     is_touched = spots.has(spot) and not old @is_dipping()
     @work.ties[spot] == if is_touched { is_tied } else { (old @work).ties[spot] }
   }
 
-  claim @goes_to_changer(old self, part_of)
+  claim @goes_to_changer(old self, by)
 
   if @is_dipping() { return }
   before = copy @work
   for spot in spots { @work.set_tie(spot, is_tied) }
-  @remember(before, part_of)
+  @finish(:tie, by, before)
 }
 
-pub fn Bench.dip(edit self, bath: Dye, part_of: Step = :alone) {
+pub fn Bench.dip(edit self, bath: Dye, by: Person = :student) {
   // Every open spot takes one dip of this bath, and the ties stay on.
   claim if not old @is_dipping() {
     every spot, before in (old @work).shades {
@@ -126,7 +153,7 @@ pub fn Bench.dip(edit self, bath: Dye, part_of: Step = :alone) {
   }
 
   claim @work.ties == (old @work).ties
-  claim @goes_to_changer(old self, part_of)
+  claim @goes_to_changer(old self, by)
   claim if old @is_dipping() {
     identical(self, old self)
   } else {
@@ -137,21 +164,21 @@ pub fn Bench.dip(edit self, bath: Dye, part_of: Step = :alone) {
   before = copy @work
   (@vat, @last_dip) = (bath, Dip { before: before.shades })
   @work.dip(bath)
-  @remember(before, part_of)
+  @finish(:dip, by, before)
 }
 
 pub fn Bench.cut_ties(edit self) {
   claim old @is_dipping() or not @work.ties.has(true)
-  claim @goes_to_changer(old self, :alone)
+  claim @goes_to_changer(old self, :student)
 
   if @is_dipping() { return }
   before = copy @work
   @work.cut_ties()
-  @remember(before, :alone)
+  @finish(:cut, :student, before)
 }
 
 // Cuts the ties, and gives the thread. The frame keeps a length of it, which can be dyed further.
-pub fn Bench.unwind(edit self, part_of: Step = :alone) -> Thread? {
+pub fn Bench.unwind(edit self, by: Person = :student) -> Thread? {
   // Each part of the thread has the shade of the spot that it lay on, whether or not that was tied.
   claim (result is none) == old @is_dipping()
   claim if result is some(weft) {
@@ -159,47 +186,29 @@ pub fn Bench.unwind(edit self, part_of: Step = :alone) -> Thread? {
   }
 
   claim result is none or not @work.ties.has(true)
-  claim part_of == :teaching or @owner == old @owner
+  claim by == :teacher or @owner == old @owner
 
   if @is_dipping() { return none }
   before = copy @work
   @work.cut_ties()
-  @remember(before, part_of, is_weaving: true)
+  @finish(:weave, by, before)
   Thread.unwind(@work)
 }
 
-pub fn Bench.start_afresh(edit self, part_of: Step = :alone) {
+pub fn Bench.start_afresh(edit self, by: Person = :student) {
   claim @work.shades.all(shade => shade == dye.undyed) and not @work.ties.has(true)
 
-  @put_on(Skein(), part_of: part_of)
+  @put_on(Skein(), by: by)
 }
 
 // Puts another skein on the frame, even if this one is in the vat.
-pub fn Bench.put_on(edit self, take other: Skein, part_of: Step = :alone) {
+pub fn Bench.put_on(edit self, take other: Skein, by: Person = :student) {
   claim @work == other and not @is_dipping()
-  claim part_of == :teaching or (@owner == :student and @to_save == @work)
+  claim by == :teacher or (@owner == :student and @to_save == @work)
 
   before = replace(edit @work, other)
   @last_dip = none
-  @remember(before, part_of)
-
-  // A skein that the student chooses is hers, even if it's just like the last.
-  if part_of != :teaching { (@owner, @to_save) = (:student, @work) }
-}
-
-// Every change ends here, so that Undo can take it back, and the student's are saved.
-fn Bench.remember(edit self, take before: Skein, part_of: Step, is_weaving: Bool = false) {
-  if before == @work { return }
-  if part_of == :alone or part_of != @open_step {
-    @history.record(Earlier { work: before, owner: @owner })
-  }
-
-  @open_step = part_of
-  if part_of == :teaching {
-    @owner = :teacher
-  } else if @owner == :student or not is_weaving {
-    (@owner, @to_save) = (:student, @work)
-  }
+  @finish(:replace, by, before)
 }
 
 pub fn Bench.can_undo(self) -> Bool { @history.can_undo() }
@@ -214,7 +223,25 @@ pub fn Bench.undo(edit self) {
 
   var back = Earlier { work: @work, owner: @owner }
   @history.undo(edit back)
-  if back.work != @work and (@owner == :student or back.owner == :student) { @to_save = back.work }
-  (@work, @owner) = (back.work, back.owner)
-  (@last_dip, @open_step) = (none, :alone)
+  before = replace(edit @work, back.work)
+  (@last_dip, @open_group) = (none, none)
+  @finish(:undo(back.owner), :student, before)
+}
+
+// Every change ends here, and nothing else sets the owner or gives a skein to save.
+fn Bench.finish(edit self, change: Change, by: Person, take before: Skein) {
+  (is_altered, earlier_owner) = (before != @work, @owner)
+  if is_altered and change is not :undo(_) {
+    @record(Earlier { work: before, owner: earlier_owner }, undo_group(change, by))
+  }
+
+  @owner = owner_after(change, by, is_altered, earlier_owner)
+  is_students = earlier_owner == :student or @owner == :student
+  if is_saved(change, by, is_altered, is_students) { @to_save = @work }
+}
+
+// A change that goes on with the open group is undone along with the rest of it.
+fn Bench.record(edit self, take earlier: Earlier, group: UndoGroup?) {
+  if group is none or group != @open_group { @history.record(earlier) }
+  @open_group = group
 }

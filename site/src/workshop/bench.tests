@@ -16,7 +16,7 @@ test "the skein can't be touched while it's in the vat" {
 
 test "undo takes back a fresh start, a dip and a whole stroke, in turn" {
   var bench = Bench()
-  bench.begin_step()
+  bench.begin_undo_group()
   bench.set_ties([1], true)
   bench.set_ties([2], true)
   tied = copy bench.work
@@ -36,7 +36,7 @@ test "a stroke that begins during a dip is undone apart from that dip" {
   var bench = Bench()
   bench.dip(:madder)
   dipped = copy bench.work
-  bench.begin_step()
+  bench.begin_undo_group()
   bench.step(dip_seconds)
   bench.set_ties([1], true)
   bench.undo()
@@ -68,7 +68,7 @@ test "undo brings back the skein as it was before each change, ties and shades a
     before = copy bench.work
     match move {
       :stroke(spot, is_tied) => {
-        bench.begin_step()
+        bench.begin_undo_group()
         bench.set_ties([spot], is_tied)
         is_mid_stroke = false
       }

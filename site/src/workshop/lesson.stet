@@ -30,14 +30,14 @@ pub fn Lesson.step(edit self, edit at_bench: Bench, seconds: F32) {
   @seconds += seconds
   match @phase {
     :waiting => if @seconds >= @delay {
-      at_bench.start_afresh(part_of: :teaching)
+      at_bench.start_afresh(by: :teacher)
       @begin_next_bath()
     }
     :tying => {
       bath = @baths[0]
       @sweep(edit at_bench, spot => @picture.needs_tie(spot, bath))
       if @is_swept() {
-        at_bench.dip(bath.color, part_of: :teaching)
+        at_bench.dip(bath.color, by: :teacher)
         @begin(:dipping)
       }
     }
@@ -63,8 +63,8 @@ fn Lesson.begin_next_bath(edit self) {
 fn Lesson.sweep(self, edit at_bench: Bench, is_tied: fn(skein.Spot) -> Bool) {
   reached = (@seconds / @tying_seconds * F32(skein.spot_count)).to_int_clamped(0, skein.spot_count)
   spots: List<skein.Spot> = List.filled_by(reached, spot => spot)
-  at_bench.set_ties(spots.filter(spot => is_tied(spot)), true, part_of: :teaching)
-  at_bench.set_ties(spots.filter(spot => not is_tied(spot)), false, part_of: :teaching)
+  at_bench.set_ties(spots.filter(spot => is_tied(spot)), true, by: :teacher)
+  at_bench.set_ties(spots.filter(spot => not is_tied(spot)), false, by: :teacher)
 }
 
 // She pauses at the top, so that the finished ties can be seen.

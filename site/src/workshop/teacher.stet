@@ -38,7 +38,7 @@ pub fn Teacher.step(edit self, edit at_bench: Bench, edit at_loom: Weaver, secon
   if edit @lesson is some(current) { current.step(edit at_bench, seconds) }
 
   is_ready = @lesson?.is_finished() == true and @tour?.is_over(at_loom) != false
-  if is_ready and at_bench.unwind(part_of: :teaching) is some(weft) {
+  if is_ready and at_bench.unwind(by: :teacher) is some(weft) {
     at_loom.knot_on(weft)
     @lesson = none
     if @is_demonstrating() { @begin_round(at_loom, thread.passes + 16, 20.0) }
