@@ -176,7 +176,7 @@ test "a paused loom says at once that the stars have to be eased at 132, or are 
   expect tab.is_visible("Lined up: 75% of the thread repeats after 270 ends, which is 2 rows.")
 }
 
-test "the loom gives the figures of a steady width with no tag, for the thread that's on it" {
+test "the loom gives the figures of an untagged width that stands out, for the thread on it" {
   set_time_limit(8m)
   tab = open_page()
   tab.click("Lozenges")

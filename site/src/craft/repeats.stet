@@ -16,12 +16,15 @@ const round_trip = 2 * thread.pass_length
 
 // At this width, `rows` rows use up `repeat` ends of thread. `matches` counts the places in the
 // thread whose shade comes again exactly that much further on.
-pub data Mark { width: Width, rows: Rows, repeat: Int, matches: Int }
+pub data Figures { width: Width, rows: Rows, repeat: Int, matches: Int }
 
-pub fn Mark.percent(self) -> Int { @matches * 100 / length }
+// The figures of a width that has a tag on the loom.
+pub type Mark = Figures
 
-// This mark comes from the frame, and all the others are suggestions.
-pub fn Mark.is_from_frame(self) -> Bool { @width == frame_width }
+pub fn Figures.percent(self) -> Int { @matches * 100 / length }
+
+// The mark at this width comes from the frame, and all the others are suggestions.
+pub fn Figures.is_from_frame(self) -> Bool { @width == frame_width }
 
 spec fn matches_after(weft: Thread, distance: Int) -> Int {
   opaque
@@ -32,17 +35,9 @@ spec fn matches_after(weft: Thread, distance: Int) -> Int {
     .count(at => weft.shades[at] == weft.shades[(at + distance).floor_mod(length)])
 }
 
-pub spec fn has_true_figures(mark: Mark, weft: Thread) -> Bool {
-  mark.repeat == mark.rows * (mark.width + turn_length)
-    and mark.matches == matches_after(weft, mark.repeat)
-}
-
-// A mark's figures are true of the thread, and the colors line up better there than they would one
-// end narrower or wider.
-spec fn is_measured(mark: Mark, weft: Thread) -> Bool {
-  has_true_figures(mark, weft)
-    and mark.matches > matches_after(weft, mark.repeat - mark.rows)
-    and mark.matches > matches_after(weft, mark.repeat + mark.rows)
+pub spec fn has_true_figures(figures: Figures, weft: Thread) -> Bool {
+  figures.repeat == figures.rows * (figures.width + turn_length)
+    and figures.matches == matches_after(weft, figures.repeat)
 }
 
 spec fn matches_at(weft: Thread, width: Int, rows: Int) -> Int {
@@ -91,17 +86,19 @@ pub spec fn keep_apart(marks: [Mark]) -> Bool {
   }
 }
 
-// Every width that stands out, whether or not there's room to mark it. One that does so over two,
-// four and six rows is here three times. This is slow, so it's done once for each thread.
-pub fn find_peaks(weft: Thread) -> List<Mark> {
-  claim every peak in result {
-    is_measured(peak, weft) and peak.rows is 2 | 4 | 6 and stands_out(weft, peak.width, peak.rows)
+// A standout is a width that stands out, whether or not there's room to mark it. One that does so
+// over two, four and six rows is here three times. This is slow, so it's done once for each thread.
+pub fn find_standouts(weft: Thread) -> List<Figures> {
+  claim every found in result {
+    has_true_figures(found, weft)
+      and found.rows is 2 | 4 | 6
+      and stands_out(weft, found.width, found.rows)
   }
 
   claim every rows in 2..=6 by 2 {
     every width in 87..=237 {
       if stands_out(weft, width, rows) {
-        result.any(peak => peak.width == width and peak.rows == rows)
+        result.any(found => found.width == width and found.rows == rows)
       }
     }
   }
@@ -110,17 +107,19 @@ pub fn find_peaks(weft: Thread) -> List<Mark> {
   claim terminates
 
   if is_one_shade(weft) { return [] }
+
+  // A repeat is an even number of rows, so it's an even length, and so is the round trip. The
+  // largest number that divides both is then even, and stays_upright asks for no odd distance.
   nearby: List<Matches> = List.filled_by(round_trip / 2, half => count_matches(weft, 2 * half))
-  peaks(weft, 2, nearby) + peaks(weft, 4, nearby) + peaks(weft, 6, nearby)
+  scan_widths(weft, 2, nearby) + scan_widths(weft, 4, nearby) + scan_widths(weft, 6, nearby)
 }
 
 fn is_one_shade(weft: Thread) -> Bool { weft.shades.all(shade => shade == weft.shades[0]) }
 
-// The frame's width and the best of a thread's peaks, from the narrowest.
-pub fn find_marks(weft: Thread, found: [Mark]) -> List<Mark> {
-  proved require found == find_peaks(weft)
+// The frame's width and the best of those that stand out, from the narrowest.
+pub fn find_marks(weft: Thread, standouts: [Figures]) -> List<Mark> {
+  proved require standouts == find_standouts(weft)
   claim every mark in result { has_true_figures(mark, weft) }
-  claim every mark in result { mark.width == frame_width or is_measured(mark, weft) }
 
   // Only a width that stands out is suggested, and none is passed over for a worse one.
   claim every mark in result {
@@ -155,7 +154,7 @@ pub fn find_marks(weft: Thread, found: [Mark]) -> List<Mark> {
   claim terminates
 
   if is_one_shade(weft) { return [] }
-  choose(frame_mark(weft), found)
+  choose(frame_mark(weft), standouts)
 }
 
 // Even in a thread that's mostly one color, the bar never hides a repeat that's exact at every
@@ -175,17 +174,19 @@ pub proof fn exact_repeat_stands_out(weft: Thread, width: Width, rows: Rows) {
   prove before.sum() <= before.size * length and after.sum() <= after.size * length
 }
 
-// The frame's mark, and as many of the best that were found as there's room for.
-fn choose(frame: Mark, found: [Mark]) -> List<Mark> {
+// The frame's mark, and as many of the best standouts as there's room for.
+fn choose(frame: Mark, standouts: [Figures]) -> List<Mark> {
   proved require frame.width == frame_width
   claim result.has(frame) and result.size <= 9 and keep_apart(result)
   claim result.count(mark => (mark.width - frame_width).abs() <= 7) == 1
-  claim every mark in result { mark == frame or found.has(mark) }
-  claim every peak in found { has_its_due(result, peak.width, peak.rows, peak.matches) }
+  claim every mark in result { mark == frame or standouts.has(mark) }
+  claim every standout in standouts {
+    has_its_due(result, standout.width, standout.rows, standout.matches)
+  }
 
-  best_first = found.sorted_by(peak => (peak.rows, -peak.matches))
+  best_first = standouts.sorted_by(standout => (standout.rows, -standout.matches))
   var marks: List<Mark> = [frame]
-  for at, peak in best_first {
+  for at, standout in best_first {
     invariant 1 <= marks.size <= 9 and marks[0] == frame
     invariant every i in 0..marks.size {
       every j in 0..marks.size { i == j or (marks[i].width - marks[j].width).abs() >= 8 }
@@ -199,28 +200,28 @@ fn choose(frame: Mark, found: [Mark]) -> List<Mark> {
       has_its_due(marks, done.width, done.rows, done.matches)
     }
 
-    is_crowded = marks.any(mark => (mark.width - peak.width).abs() < least_gap)
-    if marks.size < most_marks and not is_crowded { marks.push(peak) }
+    is_crowded = marks.any(mark => (mark.width - standout.width).abs() < least_gap)
+    if marks.size < most_marks and not is_crowded { marks.push(standout) }
   }
 
   marks.sorted_by(mark => mark.width)
 }
 
-// The picture is at the frame's width even if no repeat peaks there. Feathering can make a thin
-// line match better one end away, and a small motif hardly stands out from its ground.
+// The picture is at the frame's width even if that doesn't stand out. Feathering can make a thin
+// line match better one end away, and a small motif hardly differs from its ground.
 fn frame_mark(weft: Thread) -> Mark {
   Mark { width: frame_width, rows: 2, repeat: round_trip, matches: count_matches(weft, round_trip) }
 }
 
-// The widths that beat their neighbors, and stand well clear of chance all the way down the cloth.
-// `nearby` has the count of matches at each even distance within a round trip.
-fn peaks(weft: Thread, rows: Rows, nearby: [Matches]) -> List<Mark> {
+// The widths that stand out over this many rows. `nearby` has the count of matches at each even
+// distance within a round trip.
+fn scan_widths(weft: Thread, rows: Rows, nearby: [Matches]) -> List<Figures> {
   proved require rows is 2 | 4 | 6 and nearby.size == 180
   proved require every half, count in nearby { count == matches_after(weft, 2 * half) }
-  claim every mark in result { is_measured(mark, weft) }
-  claim every mark in result { mark.rows == rows and stands_out(weft, mark.width, rows) }
+  claim every found in result { has_true_figures(found, weft) }
+  claim every found in result { found.rows == rows and stands_out(weft, found.width, rows) }
   claim every width in 87..=237 {
-    if stands_out(weft, width, rows) { result.any(mark => mark.width == width) }
+    if stands_out(weft, width, rows) { result.any(found => found.width == width) }
   }
 
   // One more width is measured at each end, so that every real one has two neighbors.
@@ -235,16 +236,18 @@ fn peaks(weft: Thread, rows: Rows, nearby: [Matches]) -> List<Mark> {
   prove every k in 0..153 { scores[k] == matches_at(weft, 86 + k, rows) }
   prove average == chance(weft, rows)  // This is what the claims call chance.
   bar = average + (length - average) / 4
-  var found = List<Mark>()
+  var standouts = List<Figures>()
   for width in loom.narrowest..loom.widest + 1 {
     (k, repeat) = (width - first, rows * (width + turn_length))
-    is_peak = scores[k] > max(bar, max(scores[k - 1], scores[k + 1]))
-    is_steady = is_peak and stays_upright(repeat, nearby, bar)
-    prove stands_out(weft, width, rows) == is_steady
-    if is_steady { found.push(Mark { width, rows, repeat, matches: scores[k] }) }
+    beats_neighbors_and_bar = scores[k] > max(bar, max(scores[k - 1], scores[k + 1]))
+    is_standout = beats_neighbors_and_bar and stays_upright(repeat, nearby, bar)
+    prove stands_out(weft, width, rows) == is_standout
+    if is_standout {
+      standouts.push(Figures { width, rows, repeat, matches: scores[k] })
+    }
   }
 
-  found
+  standouts
 }
 
 // A row may be much like the one a repeat before it, and the cloth still slant. Further down, the

@@ -21,4 +21,6 @@ pub fn speckled(seed: u8) -> Thread {
   Thread.unwind(resisted((_, _) => rng.below(2) == 0))
 }
 
-pub fn marks_of(weft: Thread) -> List<Mark> { repeats.find_marks(weft, repeats.find_peaks(weft)) }
+pub fn marks_of(weft: Thread) -> List<Mark> {
+  repeats.find_marks(weft, repeats.find_standouts(weft))
+}

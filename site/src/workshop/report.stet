@@ -1,7 +1,7 @@
 // The line under the loom, which tells a student what the chosen width does with her thread.
 import ../craft/easing
 import ../craft/loom { Width }
-import ../craft/repeats { Mark, has_true_figures, stands_out }
+import ../craft/repeats { Figures, Mark, has_true_figures, stands_out }
 import ../craft/thread { frame_width, turn_length }
 import ./weaver { Weaver }
 
@@ -11,7 +11,7 @@ pub type Report =
   | plaid(Mark)
   | easing
   | out_of_line
-  | no_tag(Mark)
+  | no_tag(Figures)
   | drifting(width: Width, nearest: Width)
 
 pub fn report(at_loom: Weaver) -> Report {
@@ -33,25 +33,26 @@ pub fn report(at_loom: Weaver) -> Report {
 
   // A width with no tag is said to drift, unless it stands out.
   spec weft = at_loom.loom.weft
-  spec is_steady = any rows in 2..=6 by 2 { stands_out(weft, width, rows) }
+  spec is_standout = any rows in 2..=6 by 2 { stands_out(weft, width, rows) }
   claim (result is :no_marks) == every shade in weft.shades { shade == weft.shades[0] }
   claim if result is not :no_marks {
-    (result is :no_tag(_)) == (is_steady and not is_gold and not is_blue)
+    (result is :no_tag(_)) == (is_standout and not is_gold and not is_blue)
   }
 
   claim if result is not :no_marks {
-    (result is :drifting(_, _)) == not (is_gold or is_blue or is_steady)
+    (result is :drifting(_, _)) == not (is_gold or is_blue or is_standout)
   }
 
   // It names the fewest rows at which the width stands out.
-  claim if result is :no_tag(peak) {
-    peak.rows is 2 | 4 | 6
-      and every rows in 2..=peak.rows by 2 { stands_out(weft, width, rows) == (rows == peak.rows) }
+  claim if result is :no_tag(figures) {
+    figures.rows is 2 | 4 | 6 and every rows in 2..=figures.rows by 2 {
+      stands_out(weft, width, rows) == (rows == figures.rows)
+    }
   }
 
   // Whatever figures it gives are true of the thread that's on the loom, at the chosen width.
-  claim if result is :lined_up(mark) | :plaid(mark) | :no_tag(mark) {
-    mark.width == width and has_true_figures(mark, weft)
+  claim if result is :lined_up(figures) | :plaid(figures) | :no_tag(figures) {
+    figures.width == width and has_true_figures(figures, weft)
   }
 
   claim if result is :drifting(here, tag) {
@@ -63,7 +64,7 @@ pub fn report(at_loom: Weaver) -> Report {
   chosen = at_loom.loom.width
   nearest = at_loom.marks.min_by(mark => (mark.width - chosen).abs()) else return :no_marks
   if nearest.width != chosen {
-    if at_loom.peak_at(chosen) is some(peak) { return :no_tag(peak) }
+    if at_loom.standout_at(chosen) is some(figures) { return :no_tag(figures) }
     return :drifting(chosen, nearest.width)
   }
 
@@ -84,7 +85,7 @@ pub fn Report.text(self) -> Text {
     :plaid(mark) => "Plaid: {describe(mark)}"
     :easing => "Easing the turns at the edges, to bring the rows into line."
     :out_of_line => "Out of line: ease the turns to bring the picture back."
-    :no_tag(peak) => "No tag here, but {describe(peak)}"
+    :no_tag(figures) => "No tag here, but {describe(figures)}"
     :drifting(width, nearest) => {
       gap = (width - nearest).abs().with_noun("end", "ends")
       side = if width > nearest { "wider" } else { "narrower" }
@@ -93,6 +94,7 @@ pub fn Report.text(self) -> Text {
   }
 }
 
-pub fn describe(mark: Mark) -> Text {
-  "{mark.percent()}% of the thread repeats after {mark.repeat} ends, which is {mark.rows} rows."
+pub fn describe(figures: Figures) -> Text {
+  Figures { repeat, rows, .. } = figures
+  "{figures.percent()}% of the thread repeats after {repeat} ends, which is {rows} rows."
 }

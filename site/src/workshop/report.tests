@@ -157,7 +157,7 @@ fn line_at(edit at_loom: Weaver, width: Width) -> Text {
 
 fn tagged(at_loom: Weaver) -> List<Int> { at_loom.marks.map(mark => Int(mark.width)) }
 
-test "the lozenges are steady at 192, which has no tag and isn't eased" (eases: Bool) {
+test "the lozenges stand out at 192, which has no tag and isn't eased" (eases: Bool) {
   var at_loom = Weaver(Loom(thread_of(:lozenges)))
   at_loom.eases = eases
   expect tagged(at_loom) == [87, 102, 117, 132, 147, 162, 177, 207, 237]
@@ -172,7 +172,7 @@ test "the lozenges are steady at 192, which has no tag and isn't eased" (eases: 
   expect at_loom.loom.rows.all(row => row.turn.size == 3)
 }
 
-test "the lozenges are steady at 107, and the fish that follow them aren't" {
+test "the lozenges stand out at 107, and the fish that follow them don't" {
   var at_loom = Weaver(Loom(thread_of(:lozenges)))
   expect line_at(edit at_loom, 107)
     == "No tag here, but 57% of the thread repeats after 660 ends, which is 6 rows."
@@ -181,7 +181,7 @@ test "the lozenges are steady at 107, and the fish that follow them aren't" {
   expect line_at(edit at_loom, 107) == "Drifting: 10 ends narrower than the mark at 117."
 }
 
-test "a width that stands out is steady three ends from a tag, and at one" {
+test "a width that stands out has its figures three ends from a tag, and one end from it" {
   first = Dyeing {
     brush: Brush { fold: :tiles },
     from: Touch { column: 42, bundle: 8 },
@@ -286,7 +286,7 @@ fn count_alike(weft: Thread, distance: Int) -> Int {
 }
 
 // What the loom should say of each width that stands out, worked out from README.md's words alone.
-fn steady_lines(weft: Thread) -> Map<Int, Text> {
+fn standout_lines(weft: Thread) -> Map<Int, Text> {
   size = weft.shades.size
   var lines = Map<Int, Text>()
   for rows in [2, 4, 6] {
@@ -311,14 +311,14 @@ fn steady_lines(weft: Thread) -> Map<Int, Text> {
 
 // Slides across the whole loom, and checks the line at each width that has no tag.
 fn expect_true_between_tags(take at_loom: Weaver) {
-  (steady, tags) = (steady_lines(at_loom.loom.weft), tagged(at_loom))
-  expect tags.all(tag => tag == 177 or steady.has(tag))
+  (standouts, tags) = (standout_lines(at_loom.loom.weft), tagged(at_loom))
+  expect tags.all(tag => tag == 177 or standouts.has(tag))
   for width in 87..=237 {
     if tags.has(width) { continue }
     said = line_at(edit at_loom, width)
     if tags.min_by(tag => (tag - width).abs()) is some(tag) {
       gap = (tag - width).abs()
-      if steady.get(width) is some(figures) {
+      if standouts.get(width) is some(figures) {
         expect said == figures
       } else {
         expect said.starts_with("Drifting: {gap} end") and said.ends_with(" the mark at {tag}.")

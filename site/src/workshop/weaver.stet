@@ -2,7 +2,7 @@
 import ../craft/cloth { Row, read_back }
 import ../craft/easing
 import ../craft/loom { Loom, Turn, Width, stretch }
-import ../craft/repeats { Mark, stands_out }
+import ../craft/repeats { Figures, Mark, stands_out }
 import ../craft/sample { Sample }
 import ../craft/thread { Thread }
 
@@ -16,11 +16,11 @@ pub table Pace | label: Str | rows_a_second: F32 {
 }
 
 // A row belongs to the loom from the moment that it's thrown, and `progress` is how much of the
-// newest one has been laid, from 0.0 to 1.0. `peaks` and `marks` are for the thread that's on the
-// loom. The two times since are in seconds of weaving.
+// newest one has been laid, from 0.0 to 1.0. `standouts` and `marks` are for the thread that's on
+// the loom. The two times since are in seconds of weaving.
 pub type Weaver {
   pub readonly loom: Loom,
-  peaks: List<Mark>,
+  standouts: List<Figures>,
   pub readonly marks: List<Mark>,
   pub readonly progress: F32 = 0.0,
   pub readonly since_resized: F32 = 60.0,
@@ -29,8 +29,8 @@ pub type Weaver {
   pub is_paused: Bool = false,
   pub eases: Bool = true,
 }
-  claim @peaks == repeats.find_peaks(@loom.weft)
-  claim @marks == repeats.find_marks(@loom.weft, @peaks)
+  claim @standouts == repeats.find_standouts(@loom.weft)
+  claim @marks == repeats.find_marks(@loom.weft, @standouts)
 
   // Whatever is done at the loom, it changes no row that's been woven, and cuts none off too soon.
   claim every method { @loom.has_rows_of(old @loom) }
@@ -44,8 +44,13 @@ pub type Weaver {
 pub fn Weaver.new(take started: Loom) -> Weaver {
   claim result.loom.has_rows_of(started) and result.loom.goes_on_from(started)
 
-  peaks = repeats.find_peaks(started.weft)
-  var weaver = Weaver { marks: repeats.find_marks(started.weft, peaks), peaks, loom: started }
+  standouts = repeats.find_standouts(started.weft)
+  var weaver = Weaver {
+    marks: repeats.find_marks(started.weft, standouts),
+    standouts,
+    loom: started,
+  }
+
   weaver.throw_shuttle()
   weaver
 }
@@ -72,8 +77,8 @@ pub fn Weaver.knot_on(edit self, take weft: Thread, width: Width = thread.frame_
   claim @loom.has_woven_plainly(1)
 
   if @loom.next_heading() == :leftward { @throw_shuttle() }
-  @peaks = repeats.find_peaks(weft)
-  @marks = repeats.find_marks(weft, @peaks)
+  @standouts = repeats.find_standouts(weft)
+  @marks = repeats.find_marks(weft, @standouts)
   @loom.knot_on(weft)
   @set_width(width)
   (@progress, @since_knotted, @is_paused) = (0.0, 0.0, false)
@@ -81,15 +86,15 @@ pub fn Weaver.knot_on(edit self, take weft: Thread, width: Width = thread.frame_
 }
 
 // The figures for a width that stands out, over the fewest rows at which it does.
-pub fn Weaver.peak_at(self, width: Width) -> Mark? {
+pub fn Weaver.standout_at(self, width: Width) -> Figures? {
   claim (result is none) == every rows in 2..=6 by 2 { not stands_out(@loom.weft, width, rows) }
 
-  here = @peaks.filter(peak => peak.width == width)
+  here = @standouts.filter(found => found.width == width)
   prove every rows in 2..=6 by 2 {
-    if stands_out(@loom.weft, width, rows) { here.any(peak => peak.rows == rows) }
+    if stands_out(@loom.weft, width, rows) { here.any(found => found.rows == rows) }
   }
 
-  here.min_by(peak => peak.rows)
+  here.min_by(found => found.rows)
 }
 
 // The next rows, as they'll be woven if nothing is changed.
