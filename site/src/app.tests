@@ -1,10 +1,10 @@
 import test_tabs { BrowserTab, TestColor, css, open_tab, wait }
 import ./craft/patterns { Pattern }
-import ./looking {
+import ./screen_helpers {
   is_dyed, color_on_loom, draw, on_bench, on_bolt, on_loom, open_page, open_workshop, point_on_loom,
   stroke,
 }
-import ./saving { open_weaving }
+import ./saving_helpers { open_weaving }
 
 with test_tabs
 

@@ -1,5 +1,5 @@
 import test_tabs { css, wait }
-import ./looking { Hue, draw, hue, on_bench, on_spot, open_workshop, stroke }
+import ./screen_helpers { Hue, draw, hue, on_bench, on_spot, open_workshop, stroke }
 
 with test_tabs
 

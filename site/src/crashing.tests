@@ -3,7 +3,7 @@
 import json
 import test_tabs { BrowserTab, TabStorageArea, css, open_tab, wait }
 import ./craft/skein { Skein }
-import ./saving { indigo_skein, saved_skein }
+import ./saving_helpers { indigo_skein, saved_skein }
 
 with test_tabs
 

@@ -2,9 +2,9 @@ import random
 import test_tabs { BrowserTab, css, open_tab, wait }
 import ./craft/patterns { Pattern }
 import ./craft/skein { Skein }
-import ./keeping { keep_at, on_sample }
-import ./looking { open_page }
-import ./saving { indigo_skein, make_indigo_skein, saved_skein }
+import ./book_helpers { keep_at, on_sample }
+import ./screen_helpers { open_page }
+import ./saving_helpers { indigo_skein, make_indigo_skein, saved_skein }
 
 with test_tabs
 

@@ -1,7 +1,7 @@
 // Whatever a pointer can do or find out on the page, the keys can too.
 import test_tabs { BrowserTab, TestColor, css, open_tab, role, wait }
-import ./keeping { choose }
-import ./looking { color_on_loom, draw, on_spot, open_workshop }
+import ./book_helpers { choose }
+import ./screen_helpers { color_on_loom, draw, on_spot, open_workshop }
 
 with test_tabs
 

@@ -1,7 +1,9 @@
 import test_tabs { BrowserTab, css, open_tab, wait }
 import ./craft/patterns { Pattern }
-import ./looking { is_dyed, color_on_loom, draw, on_loom, open_page, open_workshop, stroke_between }
-import ./saving { open_weaving }
+import ./screen_helpers {
+  is_dyed, color_on_loom, draw, on_loom, open_page, open_workshop, stroke_between,
+}
+import ./saving_helpers { open_weaving }
 
 with test_tabs
 

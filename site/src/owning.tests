@@ -2,8 +2,8 @@
 import random
 import test_tabs { BrowserTab, wait }
 import ./craft/dye { Dye }
-import ./looking { open_page, stroke }
-import ./saving { is_saved_by }
+import ./screen_helpers { open_page, stroke }
+import ./saving_helpers { is_saved_by }
 
 with test_tabs
 

@@ -1,5 +1,5 @@
 import test_tabs { css, wait }
-import ./looking { draw, on_spot, open_page, open_workshop, stroke }
+import ./screen_helpers { draw, on_spot, open_page, open_workshop, stroke }
 
 with test_tabs
 

@@ -1,5 +1,5 @@
 import test_tabs { css, open_tab }
-import ./keeping { keep_at, last_notice, on_sample, remove_sample, widths, widths_in_book }
+import ./book_helpers { keep_at, last_notice, on_sample, remove_sample, widths, widths_in_book }
 
 with test_tabs
 

@@ -1,9 +1,9 @@
 import codec
 import json
 import test_tabs { BrowserTab, becomes_true, css, open_tab, wait }
-import ./keeping { choose, keep_at, on_sample, remove_sample, widths }
-import ./looking { draw, on_spot, open_page, stroke }
-import ./saving { indigo_skein, make_indigo_skein, saved_skein }
+import ./book_helpers { choose, keep_at, on_sample, remove_sample, widths }
+import ./screen_helpers { draw, on_spot, open_page, stroke }
+import ./saving_helpers { indigo_skein, make_indigo_skein, saved_skein }
 
 with test_tabs
 

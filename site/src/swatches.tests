@@ -3,8 +3,8 @@ import test_tabs { css, open_tab }
 import ./craft/dye { Shade, shade_of }
 import ./craft/patterns { Pattern }
 import ./craft/thread { Thread }
-import ./keeping { keep_at }
-import ./looking { Hue, hue }
+import ./book_helpers { keep_at }
+import ./screen_helpers { Hue, hue }
 
 with test_tabs
 

@@ -4,9 +4,9 @@ import ./craft/dye { Dye, Shade }
 import ./craft/patterns { Pattern }
 import ./craft/recipe { Picture }
 import ./craft/skein
-import ./keeping { choose, keep_at }
-import ./looking { hue, open_page, open_workshop, stroke }
-import ./png_reading { Png }
+import ./book_helpers { choose, keep_at }
+import ./screen_helpers { hue, open_page, open_workshop, stroke }
+import ./png_helpers { Png }
 import ./scene/colors
 
 with test_tabs

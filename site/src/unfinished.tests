@@ -2,9 +2,9 @@ import random
 import test_tabs { BrowserTab, css, open_tab, wait }
 import ./craft/patterns { Pattern }
 import ./craft/skein
-import ./keeping { widths_in_book }
-import ./looking { open_page, stroke }
-import ./saving { saved_skein }
+import ./book_helpers { widths_in_book }
+import ./screen_helpers { open_page, stroke }
+import ./saving_helpers { saved_skein }
 import ./workshop/bench { Bench }
 
 with test_tabs

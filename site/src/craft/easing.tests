@@ -1,4 +1,4 @@
-import ./samples { speckled }
+import ./skein_helpers { speckled }
 
 fn drifted(rows: Int) -> Loom {
   var weaving = Loom(speckled(3))

@@ -1,4 +1,4 @@
-import ./samples { resisted, speckled }
+import ./skein_helpers { resisted, speckled }
 
 type Step = weave(Turn) | set_width(Width) | knot_on(u8)
 

@@ -1,4 +1,4 @@
-import ./samples { marks_of }
+import ./skein_helpers { marks_of }
 import ./thread { Thread }
 
 test "every pattern takes several baths, and lines up at the frame's width and at some other" {

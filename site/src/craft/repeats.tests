@@ -1,5 +1,5 @@
 import ./loom { Loom }
-import ./samples { marks_of, resisted, speckled }
+import ./skein_helpers { marks_of, resisted, speckled }
 
 fn widths(weft: Thread, rows: Rows) -> List<Int> {
   marks_of(weft).filter(mark => mark.rows == rows).map(mark => Int(mark.width))

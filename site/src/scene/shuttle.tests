@@ -1,4 +1,4 @@
-import ../craft/samples { speckled }
+import ../craft/skein_helpers { speckled }
 
 test "the shuttle goes out and back without a jump, and the thread settles behind it" {
   var at_work = Weaver(Loom(speckled(1))), before = Throw.of(at_work), farthest: F32 = 0.0

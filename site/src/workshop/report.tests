@@ -4,7 +4,7 @@ import ../craft/patterns { Pattern }
 import ../craft/skein { Skein }
 import ../craft/thread { Thread }
 import ./brush { Brush, Fold, Touch }
-import ./student { Design, Detours, Dyeing, is_picture, wander, weave_rows }
+import ./weaving_helpers { Design, Detours, Dyeing, is_picture, wander, weave_rows }
 
 const easing_report = "Easing the turns at the edges, to bring the rows into line."
 const out_of_line = "Out of line: ease the turns to bring the picture back."

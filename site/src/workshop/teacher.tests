@@ -1,5 +1,5 @@
 import ../craft/loom { Loom }
-import ../craft/samples { speckled }
+import ../craft/skein_helpers { speckled }
 import ./opening
 
 type Class { teacher: Teacher, at_bench: Bench, at_loom: Weaver }

@@ -1,9 +1,9 @@
 import ../craft/patterns { Pattern }
 import ../craft/dye
 import ../craft/sample { Sample }
-import ../craft/samples { resisted }
+import ../craft/skein_helpers { resisted }
 import ./brush { Brush, Touch }
-import ./student { Design, Detours, Dyeing, is_picture, wander, weave_rows }
+import ./weaving_helpers { Design, Detours, Dyeing, is_picture, wander, weave_rows }
 
 fn weaving(pattern: Pattern) -> Weaver { Weaver(Loom(Thread.unwind(pattern.picture(1).dyed()))) }
 

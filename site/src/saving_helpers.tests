@@ -1,9 +1,9 @@
 // Helpers for tests of the student's saved skein.
 import json
 import test_tabs { BrowserTab, open_tab }
-import ./craft/samples { resisted }
+import ./craft/skein_helpers { resisted }
 import ./craft/skein { Skein }
-import ./looking { stroke }
+import ./screen_helpers { stroke }
 
 pub fn saved_skein(tab: BrowserTab) -> Skein? {
   json.try_decode<Skein>(try tab.stored(:unsent, "skein"))

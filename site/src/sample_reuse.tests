@@ -1,7 +1,7 @@
 // A sample goes back on the loom, or on the frame.
 import test_tabs { BrowserTab, css, open_tab, wait }
-import ./keeping { choose, keep_at }
-import ./looking { draw, on_spot, open_page }
+import ./book_helpers { choose, keep_at }
+import ./screen_helpers { draw, on_spot, open_page }
 
 with test_tabs
 

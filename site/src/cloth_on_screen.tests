@@ -2,7 +2,7 @@
 import test_tabs { BrowserTab, wait }
 import ./craft/skein
 import ./craft/thread
-import ./looking { Hue, draw, on_loom, open_workshop, stroke }
+import ./screen_helpers { Hue, draw, on_loom, open_workshop, stroke }
 
 with test_tabs
 
