@@ -1,10 +1,7 @@
 import test_tabs { BrowserTab, TestColor, css, open_tab, wait }
 import ./craft/patterns { Pattern }
-import ./screen_helpers {
-  is_dyed, color_on_loom, draw, on_bench, on_bolt, on_loom, open_page, open_workshop, point_on_loom,
-  stroke,
-}
-import ./saving_helpers { open_weaving }
+import ./page_helpers { open_page, open_weaving, open_workshop, stroke }
+import ./screen_helpers { color_on_loom, draw, is_dyed, on_bench, on_bolt, on_loom, point_on_loom }
 
 with test_tabs
 

@@ -1,5 +1,6 @@
 import test_tabs { css, wait }
-import ./screen_helpers { Hue, draw, hue, on_bench, on_spot, open_workshop, stroke }
+import ./page_helpers { dip, open_workshop, stroke }
+import ./screen_helpers { Hue, draw, hue, on_bench, on_spot }
 
 with test_tabs
 
@@ -90,8 +91,7 @@ test "the spots that a touch would tie light up under the pointer, and in its mi
 test "a stroke that goes on after Undo's key is undone apart from the dip before it" {
   set_time_limit(8m)
   tab = open_workshop()
-  tab.click("Dip in madder")
-  wait(3s)
+  dip(tab, "madder")
   tab.point_at(css("#skein"), 40.0, 40.0)
   tab.pointer_down()
   tab.press("ctrl+z")

@@ -2,7 +2,8 @@
 import test_tabs { BrowserTab, wait }
 import ./craft/skein
 import ./craft/thread
-import ./screen_helpers { Hue, draw, on_loom, open_workshop, stroke }
+import ./page_helpers { choose_tools, dip, open_workshop, stroke }
+import ./screen_helpers { Hue, draw, on_loom }
 
 with test_tabs
 
@@ -23,15 +24,13 @@ fn hue_along_thread(distance: Int) -> Hue {
 }
 
 fn dye_stripes(tab: BrowserTab) {
-  tab.click("Fine")
-  tab.type("Fold", "Stripes")
+  choose_tools(tab, "Fine", "Stripes")
   for (bath, spared) in [("marigold", "wb"), ("indigo", "wy")] {
     for column, letter in stripes.bytes {
       if spared.has(letter) { stroke(tab, column, column, 0) }
     }
 
-    tab.click("Dip in {bath}")
-    wait(3s)
+    dip(tab, bath)
     tab.click("Cut the ties")
   }
 }

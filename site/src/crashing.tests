@@ -3,7 +3,8 @@
 import json
 import test_tabs { BrowserTab, TabStorageArea, css, open_tab, wait }
 import ./craft/skein { Skein }
-import ./saving_helpers { indigo_skein, saved_skein }
+import ./page_helpers { indigo_skein }
+import ./saving_helpers { saved_skein }
 
 with test_tabs
 

@@ -1,10 +1,10 @@
 import random
 import test_tabs { BrowserTab, css, open_tab, wait }
+import ./book_helpers { keep_at, on_sample }
 import ./craft/patterns { Pattern }
 import ./craft/skein { Skein }
-import ./book_helpers { keep_at, on_sample }
-import ./screen_helpers { open_page }
-import ./saving_helpers { indigo_skein, make_indigo_skein, saved_skein }
+import ./page_helpers { have_teacher_make, indigo_skein, make_indigo_skein, open_page }
+import ./saving_helpers { saved_skein }
 
 with test_tabs
 
@@ -26,8 +26,7 @@ test "a double click on a sample's button doesn't tie the skein behind the book"
   tab = open_page()
   make_indigo_skein(tab)
   keep_quietly(tab, four_widths)
-  tab.click("Fish")
-  wait(22s)
+  have_teacher_make(tab, "Fish")
   tab.click("Sample book")
   tab.double_click(on_sample(103, "Weave"))
   expect tab.value("Width") == "103" and tab.is_disabled("Cut the ties")

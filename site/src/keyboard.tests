@@ -1,7 +1,8 @@
 // Whatever a pointer can do or find out on the page, the keys can too.
 import test_tabs { BrowserTab, TestColor, css, open_tab, role, wait }
 import ./book_helpers { choose }
-import ./screen_helpers { color_on_loom, draw, on_spot, open_workshop }
+import ./page_helpers { open_fine_workshop, open_workshop }
+import ./screen_helpers { color_on_loom, draw, on_spot }
 
 with test_tabs
 
@@ -11,9 +12,7 @@ fn press_all(tab: BrowserTab, keys: Str) {
 
 test "the arrows aim from the skein's middle, and a held space bar ties one stroke" {
   set_time_limit(8m)
-  tab = open_workshop()
-  tab.click("Fine")
-  tab.type("Fold", "No fold")
+  tab = open_fine_workshop()
   tab.focus("Fold")
   press_all(tab, "tab left left left up")
   tab.key_down("space")

@@ -1,9 +1,9 @@
 import test_tabs { BrowserTab, css, open_tab, wait }
 import ./craft/patterns { Pattern }
-import ./screen_helpers {
-  is_dyed, color_on_loom, draw, on_loom, open_page, open_workshop, stroke_between,
+import ./page_helpers {
+  have_teacher_make, choose_tools, dip, open_page, open_weaving, open_workshop, stroke_between,
 }
-import ./saving_helpers { open_weaving }
+import ./screen_helpers { color_on_loom, draw, is_dyed, on_loom }
 
 with test_tabs
 
@@ -34,15 +34,13 @@ test "only the frame's tag is framed, and its tip says where it comes from" {
 }
 
 fn dip_and_weave(tab: BrowserTab) {
-  tab.click("Dip in indigo")
-  wait(3s)
+  dip(tab, "indigo")
   tab.click("Weave it")
 }
 
 fn weave_stroke(tab: BrowserTab, size: Str, fold: Str, from: (Int, Int), to: (Int, Int)) {
   tab.click("New skein")
-  tab.click(size)
-  tab.type("Fold", fold)
+  choose_tools(tab, size, fold)
   stroke_between(tab, from, to)
   dip_and_weave(tab)
 }
@@ -109,8 +107,7 @@ test "no tag covers another, even where two of a kind are 8 ends apart" {
 test "no tag covers another where they're 30 ends apart, as the lozenges' are" {
   set_time_limit(8m)
   tab = open_workshop()
-  tab.click("Lozenges")
-  wait(22s)
+  have_teacher_make(tab, "Lozenges")
   expect tags(tab) == ("87 117 147 177 207 237", "102 132 162")
   expect_tags_clear(tab)
 }
@@ -181,8 +178,7 @@ test "a paused loom says at once that the stars have to be eased at 132, or are 
 test "the loom gives the figures of an untagged width that stands out, for the thread on it" {
   set_time_limit(8m)
   tab = open_page()
-  tab.click("Lozenges")
-  wait(22s)
+  have_teacher_make(tab, "Lozenges")
   tab.type("Width", "107")
   expect tab.texts(css(".report"))
     == ["No tag here, but 57% of the thread repeats after 660 ends, which is 6 rows."]

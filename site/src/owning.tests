@@ -2,7 +2,7 @@
 import random
 import test_tabs { BrowserTab, wait }
 import ./craft/dye { Dye }
-import ./screen_helpers { open_page, stroke }
+import ./page_helpers { choose_fine_tools, open_page, stroke }
 import ./saving_helpers { is_saved_by }
 
 with test_tabs
@@ -36,8 +36,7 @@ fn make(tab: BrowserTab, move: Move, number: Int) {
 test "however the student and the teacher take turns, just the student's changes are saved" {
   set_time_limit(8m)
   tab = open_page()
-  tab.click("Fine")
-  tab.type("Fold", "No fold")
+  choose_fine_tools(tab)
   var rng = random.new(1), is_students = false, earlier = List<Bool>()
   for number in 0..90 {
     move = moves[rng.below(moves.size)]

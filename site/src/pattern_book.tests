@@ -1,5 +1,6 @@
 import test_tabs { css, wait }
-import ./screen_helpers { draw, on_spot, open_page, open_workshop, stroke }
+import ./page_helpers { have_teacher_make, longest_lesson, open_page, open_workshop, stroke }
+import ./screen_helpers { draw, on_spot }
 
 with test_tabs
 
@@ -19,7 +20,7 @@ test "a pattern from the book is dyed on the frame, and the loom gets that threa
   tab.click("Fish")
   wait(500ms)
   expect tab.is_visible("Fish: tying off all that should take no marigold.")
-  wait(22s)
+  wait(longest_lesson)
   draw(tab)
   expect on_spot(tab, 8, 8)[1] == :white and on_spot(tab, 14, 14)[1] == :yellow
   expect tab.texts(css(".tag")) == ["87", "117", "177"]
@@ -60,11 +61,7 @@ test "Undo brings back a student's own skein after the teacher has carried on fo
 test "each pattern that's asked for is undone by itself" {
   set_time_limit(8m)
   tab = open_workshop()
-  for pattern in ["Fish", "Wells"] {
-    tab.click(pattern)
-    wait(22s)
-  }
-
+  for pattern in ["Fish", "Wells"] { have_teacher_make(tab, pattern) }
   tab.click("Undo")
   tab.click("Weave it")
   expect tab.texts(css(".tag")) == ["87", "117", "177"]

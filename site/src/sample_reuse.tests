@@ -1,7 +1,8 @@
 // A sample goes back on the loom, or on the frame.
 import test_tabs { BrowserTab, css, open_tab, wait }
 import ./book_helpers { choose, keep_at }
-import ./screen_helpers { draw, on_spot, open_page }
+import ./page_helpers { have_teacher_make, open_page }
+import ./screen_helpers { draw, on_spot }
 
 with test_tabs
 
@@ -11,8 +12,7 @@ test "a sample is lined up from its first row, and the fish stay on the frame" {
   set_time_limit(8m)
   tab = open_page()
   keep_at(tab, 132)
-  tab.click("Fish")
-  wait(22s)
+  have_teacher_make(tab, "Fish")
   tab.type("Width", "133")
   wait(3s)
   tab.click("Pause")
@@ -40,8 +40,7 @@ test "the teacher stands back for a sample, on the loom or on the frame" {
 test "a sample is of the loom's skein, and replaces one in the vat until it's undone" {
   set_time_limit(8m)
   tab = open_page()
-  tab.click("Wells")
-  wait(22s)
+  have_teacher_make(tab, "Wells")
   tab.click("New skein")
   tab.click("Dip in madder")
   tab.click("Keep this cloth")

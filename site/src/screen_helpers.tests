@@ -1,27 +1,8 @@
-// Helpers for tests that open the page with a GPU, and look at what it has drawn.
-import test_tabs { BrowserTab, TestColor, css, open_blank_tab, wait }
+// Helpers for tests that look at what the GPU has drawn.
+import test_tabs { BrowserTab, TestColor, css, wait }
 import ./scene/bench_scene
 import ./scene/bolt
 import ./scene/loom_scene
-
-// Drawing in software is slow, so it's off except in `draw`.
-pub fn open_page(width: Int = 1100, height: Int = 700) -> BrowserTab {
-  tab = open_blank_tab()
-  tab.add_gpu()
-  tab.resize(width, height)
-  tab.set_frame_rate(10)
-  tab.set_gpu_drawing(false)
-  tab.visit("/")
-  wait(300ms)
-  tab
-}
-
-// The page with a white skein on the frame, which also sends the teacher away.
-pub fn open_workshop(width: Int = 1100, height: Int = 700) -> BrowserTab {
-  tab = open_page(width, height)
-  tab.click("New skein")
-  tab
-}
 
 pub fn draw(tab: BrowserTab) {
   tab.set_gpu_drawing(true)
@@ -63,6 +44,8 @@ pub fn color_on_loom(tab: BrowserTab, x: F64, y: F64) -> TestColor {
   color_in(tab, "#loom", loom_scene.left, loom_scene.right, x, y)
 }
 
+pub fn on_loom(tab: BrowserTab, x: F64, y: F64) -> Hue { hue(color_on_loom(tab, x, y)) }
+
 pub fn on_bench(tab: BrowserTab, x: F64, y: F64) -> Hue {
   hue(color_in(tab, "#bench", bench_scene.left, bench_scene.right, x, y))
 }
@@ -82,24 +65,3 @@ pub fn on_spot(tab: BrowserTab, column: Int, bundle: Int) -> List<Hue> {
   y = F64(bench_scene.skein_top) + F64(31 - bundle) * 4.0 + 1.8
   [0.6, 1.5, 2.4].map(along => on_bench(tab, F64(column) * 3.0 + along, y))
 }
-
-fn point_at_spot(tab: BrowserTab, spot: (Int, Int)) {
-  (box, (column, bundle)) = (tab.bounding_box(css("#skein")), spot)
-  y = (31.5 - F64(bundle)) / 32.0 * box.height
-  tab.point_at(css("#skein"), (F64(column) + 0.5) / 61.0 * box.width, y)
-}
-
-// Drags straight from one spot to another. Each is a column and a bundle.
-pub fn stroke_between(tab: BrowserTab, from: (Int, Int), to: (Int, Int)) {
-  point_at_spot(tab, from)
-  tab.pointer_down()
-  point_at_spot(tab, to)
-  tab.pointer_up()
-}
-
-// Drags along one bundle.
-pub fn stroke(tab: BrowserTab, from_column: Int, to_column: Int, bundle: Int) {
-  stroke_between(tab, (from_column, bundle), (to_column, bundle))
-}
-
-pub fn on_loom(tab: BrowserTab, x: F64, y: F64) -> Hue { hue(color_on_loom(tab, x, y)) }

@@ -2,8 +2,12 @@ import codec
 import json
 import test_tabs { BrowserTab, becomes_true, css, open_tab, wait }
 import ./book_helpers { choose, keep_at, on_sample, remove_sample, widths }
-import ./screen_helpers { draw, on_spot, open_page, stroke }
-import ./saving_helpers { indigo_skein, make_indigo_skein, saved_skein }
+import ./page_helpers {
+  have_teacher_make, choose_fine_tools, indigo_skein, longest_lesson, make_indigo_skein, open_page,
+  stroke,
+}
+import ./saving_helpers { saved_skein }
+import ./screen_helpers { draw, on_spot }
 
 with test_tabs
 
@@ -31,8 +35,7 @@ test "a student's skein outlasts a reload, and the teacher's doesn't take its pl
   expect_indigo_skein(tab)
 
   // None of these touches changes the flames.
-  tab.click("Flames")
-  wait(22s)
+  have_teacher_make(tab, "Flames")
   expect not tab.has_text(css(".report"), "71%")
   tab.click("Untie")
   stroke(tab, 3, 9, 4)
@@ -70,7 +73,7 @@ test "weaving the skein that the teacher is tying saves nothing, and nor does un
 
 fn catch_her_cutting_the_fish(tab: BrowserTab) {
   tab.click("Fish")
-  expect becomes_true(22s, () => tab.is_visible("Fish: cutting the ties."))
+  expect becomes_true(longest_lesson, () => tab.is_visible("Fish: cutting the ties."))
   expect tab.is_enabled("Cut the ties")
 }
 
@@ -91,11 +94,7 @@ test "the teacher's fish stay hers if they're woven, and are the student's once 
 test "an Undo from the teacher's fish to her flames saves nothing, until a stroke is made on them" {
   set_time_limit(8m)
   tab = open_with_indigo_skein()
-  for pattern in ["Flames", "Fish"] {
-    tab.click(pattern)
-    wait(22s)
-  }
-
+  for pattern in ["Flames", "Fish"] { have_teacher_make(tab, pattern) }
   tab.click("Undo")
   expect saved_skein(tab) == indigo_skein()
   stroke(tab, 3, 3, 4)
@@ -214,8 +213,7 @@ test "Undo takes back just 50 strokes, and the five before them are saved" {
   set_time_limit(8m)
   tab = open_tab("/")
   tab.click("New skein")
-  tab.click("Fine")
-  tab.type("Fold", "No fold")
+  choose_fine_tools(tab)
   for column in 0..55 { stroke(tab, column, column, 16) }
   for _ in 0..50 {
     expect tab.is_enabled("Undo")
@@ -232,8 +230,7 @@ test "Undo takes back just 50 strokes, and the five before them are saved" {
 test "undoing the student's own change to the teacher's flames saves the flames" {
   set_time_limit(8m)
   tab = open_with_indigo_skein()
-  tab.click("Flames")
-  wait(22s)
+  have_teacher_make(tab, "Flames")
   stroke(tab, 3, 3, 4)
   tab.click("Undo")
   tab.reload()

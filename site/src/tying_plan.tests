@@ -1,13 +1,14 @@
 import codec
 import test_tabs { BrowserTab, TestColor, becomes_true, css, open_tab, wait }
+import ./book_helpers { choose, keep_at }
 import ./craft/dye { Dye, Shade }
 import ./craft/patterns { Pattern }
 import ./craft/recipe { Picture }
 import ./craft/skein
-import ./book_helpers { choose, keep_at }
-import ./screen_helpers { hue, open_page, open_workshop, stroke }
+import ./page_helpers { have_teacher_make, dip, open_fine_workshop, open_page, stroke, tie_band }
 import ./png_helpers { Png }
 import ./scene/colors
+import ./screen_helpers { hue }
 
 with test_tabs
 
@@ -40,20 +41,8 @@ fn on_paper(paper: Png, steps: Int, step: Int, spot: Int, down: Int) -> TestColo
   paper.color_at(98 + step % 2 * 838 + spot % 61 * 12, bottom - (spot / 61 + 1) * 16 + down)
 }
 
-fn dip(tab: BrowserTab, jar: Str) {
-  tab.click("Dip in {jar}")
-  wait(3s)
-}
-
 fn dip_times(tab: BrowserTab, jar: Str, times: Int) {
   for _ in 0..times { dip(tab, jar) }
-}
-
-fn open_fine_workshop() -> BrowserTab {
-  tab = open_workshop()
-  tab.click("Fine")
-  tab.type("Fold", "No fold")
-  tab
 }
 
 fn open_plan(tab: BrowserTab) {
@@ -68,8 +57,6 @@ fn spots_along(bundle: Int, first: Int, last: Int) -> List<Int> {
 }
 
 const band = spots_along(17, 11, 41)
-
-fn tie_band(tab: BrowserTab) { stroke(tab, 10, 40, 16) }
 
 fn is_shade(seen: TestColor, shade: Shade) -> Bool {
   color = colors.of_shade(shade).to_srgb()
@@ -326,8 +313,7 @@ test "the stars and the fish can be dyed from their downloads, which show the co
   tab = open_page()
   tab.click("Wider")
   tab.click("Keep this cloth")
-  tab.click("Fish")
-  wait(22s)
+  have_teacher_make(tab, "Fish")
   tab.click("Keep this cloth")
   choose(tab, 178, "Tying plan")
   expect_charts(downloaded(tab), :stars, [:marigold, :madder, :indigo])
@@ -362,8 +348,7 @@ fn look_at_sample(tab: BrowserTab) -> (List<TestColor>, List<Text>) {
 test "more dyeing on the frame changes neither a sample's swatch nor its plan" {
   set_time_limit(8m)
   tab = open_page()
-  tab.click("Wells")
-  wait(22s)
+  have_teacher_make(tab, "Wells")
   for control in ["New skein", "Dip in madder", "Keep this cloth"] { tab.click(control) }
   (line, steps) = look_at_sample(tab)
   expect line.map(hue).has(:blue) and line.map(hue).has(:white)

@@ -1,9 +1,9 @@
 import random
 import test_tabs { BrowserTab, css, open_tab, wait }
+import ./book_helpers { widths_in_book }
 import ./craft/patterns { Pattern }
 import ./craft/skein
-import ./book_helpers { widths_in_book }
-import ./screen_helpers { open_page, stroke }
+import ./page_helpers { have_teacher_make, choose_fine_tools, open_page, stroke }
 import ./saving_helpers { saved_skein }
 import ./workshop/bench { Bench }
 
@@ -18,8 +18,7 @@ fn dismiss_notices(tab: BrowserTab) {
 test "the page says that the skein isn't saved, until a change to it is" {
   set_time_limit(8m)
   tab = open_tab("/")
-  tab.click("Fine")
-  tab.type("Fold", "No fold")
+  choose_fine_tools(tab)
   tab.set_storage_full(true)
   stroke(tab, 3, 4, 4)
   expect tab.is_visible(warning())
@@ -41,8 +40,7 @@ type Move = tie | dip | new_skein | undo | fill | free | pause | other_tab
 test "the warning shows just while the latest change is unsaved, whatever happens meanwhile" {
   set_time_limit(8m)
   (tab, other) = (open_tab("/"), open_tab("/"))
-  tab.click("Fine")
-  tab.type("Fold", "No fold")
+  choose_fine_tools(tab)
   tab.click("New skein")
   tab.set_storage_full(true)
   var frame = Bench(Pattern.stars.picture(0).dyed()), is_refused = false
@@ -130,8 +128,7 @@ test "the warning outlasts freed storage, the teacher's work and a kept cloth, b
   tab.set_storage_full(false)
   wait(1m)
   expect tab.is_visible(warning())
-  tab.click("Fish")
-  wait(22s)
+  have_teacher_make(tab, "Fish")
   for control in ["Weave it", "Keep this cloth"] { tab.click(control) }
   expect tab.is_visible(warning())
 
