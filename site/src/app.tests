@@ -1,5 +1,5 @@
 import test_tabs { BrowserTab, TestColor, css, open_tab, wait }
-import ./craft/patterns { Pattern }
+import ./craft/skein_helpers { skein_of }
 import ./page_helpers { open_page, open_weaving, open_workshop, stroke }
 import ./screen_helpers { color_on_loom, draw, is_dyed, on_bench, on_bolt, on_loom, point_on_loom }
 
@@ -165,7 +165,7 @@ test "in a window of any shape, the page fits across and the loom shows half a p
 
 test "in a window of any width, nothing moves when the line under the loom changes" {
   set_time_limit(8m)
-  tab = open_weaving(Pattern.lozenges.picture(0).dyed())
+  tab = open_weaving(skein_of(:lozenges))
   for width in [320, 360, 390, 480, 568, 600, 667, 768, 899, 900, 960, 1024, 1100, 1280, 2560] {
     tab.resize(width, 700)
     heights = ["178", "177", "132", "192"].map(ends => {

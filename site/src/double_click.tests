@@ -1,8 +1,8 @@
 import random
 import test_tabs { BrowserTab, css, open_tab, wait }
 import ./book_helpers { keep_at, on_sample }
-import ./craft/patterns { Pattern }
 import ./craft/skein { Skein }
+import ./craft/skein_helpers { skein_of }
 import ./page_helpers { have_teacher_make, indigo_skein, make_indigo_skein, open_page }
 import ./saving_helpers { saved_skein }
 
@@ -34,7 +34,7 @@ test "a double click on a sample's button doesn't tie the skein behind the book"
 
   tab.click("Sample book")
   tab.double_click(on_sample(103, "Put on the frame"))
-  expect tab.is_disabled("Cut the ties") and saved_skein(tab) == Pattern.stars.picture(0).dyed()
+  expect tab.is_disabled("Cut the ties") and saved_skein(tab) == skein_of(:stars)
   wait(1s)
   click_in_place(tab)
   expect tab.count(css("dialog")) == 0 and tab.is_enabled("Cut the ties")

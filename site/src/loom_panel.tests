@@ -1,7 +1,7 @@
 import test_tabs { BrowserTab, css, open_tab, wait }
-import ./craft/patterns { Pattern }
+import ./craft/skein_helpers { skein_of }
 import ./page_helpers {
-  have_teacher_make, choose_tools, dip, open_page, open_weaving, open_workshop, stroke_between,
+  choose_tools, dip, have_teacher_make, open_page, open_weaving, open_workshop, stroke_between,
 }
 import ./screen_helpers { color_on_loom, draw, is_dyed, on_loom }
 
@@ -192,7 +192,7 @@ test "the loom gives the figures of an untagged width that stands out, for the t
 
 test "the controls stay put when a longer line comes under them" {
   set_time_limit(8m)
-  tab = open_weaving(Pattern.lozenges.picture(0).dyed())
+  tab = open_weaving(skein_of(:lozenges))
   for (width, height) in [(960, 700), (390, 800)] {
     tab.resize(width, height)
     tab.type("Width", "191")

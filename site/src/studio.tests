@@ -2,8 +2,9 @@ import codec
 import json
 import test_tabs { BrowserTab, becomes_true, css, open_tab, wait }
 import ./book_helpers { choose, keep_at, on_sample, remove_sample, widths }
+import ./craft/skein_helpers { skein_of }
 import ./page_helpers {
-  have_teacher_make, choose_fine_tools, indigo_skein, longest_lesson, make_indigo_skein, open_page,
+  choose_fine_tools, have_teacher_make, indigo_skein, longest_lesson, make_indigo_skein, open_page,
   stroke,
 }
 import ./saving_helpers { saved_skein }
@@ -55,8 +56,6 @@ fn open_with_indigo_skein() -> BrowserTab {
   tab
 }
 
-fn finished(pattern: Pattern) -> Skein { pattern.picture(0).dyed() }
-
 test "weaving the skein that the teacher is tying saves nothing, and nor does undoing that" {
   set_time_limit(8m)
   tab = open_with_indigo_skein()
@@ -88,7 +87,7 @@ test "the teacher's fish stay hers if they're woven, and are the student's once 
   catch_her_cutting_the_fish(tab)
   tab.click("Cut the ties")
   tab.reload()
-  expect saved_skein(tab) == finished(:fish)
+  expect saved_skein(tab) == skein_of(:fish)
 }
 
 test "an Undo from the teacher's fish to her flames saves nothing, until a stroke is made on them" {
@@ -99,7 +98,7 @@ test "an Undo from the teacher's fish to her flames saves nothing, until a strok
   expect saved_skein(tab) == indigo_skein()
   stroke(tab, 3, 3, 4)
   tab.reload()
-  var stroked = finished(:flames)
+  var stroked = skein_of(:flames)
   stroked.set_tie(4 * 61 + 3, true)
   expect saved_skein(tab) == stroked
 }
@@ -132,7 +131,7 @@ test "a jar or a stroke saves nothing while the teacher's skein is in the vat" {
 test "a stroke, weaving, Undo and a sample on the frame are each saved" {
   set_time_limit(8m)
   tab = open_tab("/")
-  stars = Pattern.stars.picture(0).dyed()
+  stars = skein_of(:stars)
   tab.click("Keep this cloth")
   expect saved_skein(tab) is none
   choose(tab, 177, "Put on the frame")
@@ -234,7 +233,7 @@ test "undoing the student's own change to the teacher's flames saves the flames"
   stroke(tab, 3, 3, 4)
   tab.click("Undo")
   tab.reload()
-  expect saved_skein(tab) == finished(:flames) and tab.is_disabled("Cut the ties")
+  expect saved_skein(tab) == skein_of(:flames) and tab.is_disabled("Cut the ties")
   expect tab.is_disabled("Undo") and not tab.is_checked("Let her carry on")
   tab.click("Weave it")
   expect tab.is_visible("Lined up: 68% of the thread repeats after 360 ends, which is 2 rows.")

@@ -1,9 +1,8 @@
 // Reads the swatches off the screen, and compares them with the thread that was dyed.
 import test_tabs { css, open_tab }
-import ./craft/dye { Shade, shade_of }
-import ./craft/patterns { Pattern }
-import ./craft/thread { Thread }
 import ./book_helpers { keep_at }
+import ./craft/dye { Shade, shade_of }
+import ./craft/skein_helpers { thread_of }
 import ./screen_helpers { Hue, hue }
 
 with test_tabs
@@ -18,7 +17,7 @@ fn hue_in_stars(shade: Shade) -> Hue {
 test "a swatch is the thread's first 96 rows from the bottom up, in the loom's proportions" {
   set_time_limit(8m)
   tab = open_tab("/")
-  weft = Thread.unwind(Pattern.stars.picture(0).dyed())
+  weft = thread_of(:stars)
   for width in [132, 178] { keep_at(tab, width) }
   tab.click("Sample book")
   [newer, older] = tab.bounding_boxes(css("article canvas")) else panic("there are two swatches")

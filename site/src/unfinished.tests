@@ -1,9 +1,9 @@
 import random
 import test_tabs { BrowserTab, css, open_tab, wait }
 import ./book_helpers { widths_in_book }
-import ./craft/patterns { Pattern }
 import ./craft/skein
-import ./page_helpers { have_teacher_make, choose_fine_tools, open_page, stroke }
+import ./craft/skein_helpers { skein_of }
+import ./page_helpers { choose_fine_tools, have_teacher_make, open_page, stroke }
 import ./saving_helpers { saved_skein }
 import ./workshop/bench { Bench }
 
@@ -43,7 +43,7 @@ test "the warning shows just while the latest change is unsaved, whatever happen
   choose_fine_tools(tab)
   tab.click("New skein")
   tab.set_storage_full(true)
-  var frame = Bench(Pattern.stars.picture(0).dyed()), is_refused = false
+  var frame = Bench(skein_of(:stars)), is_refused = false
   frame.start_afresh()
   var rng = random.new(1)
   for _ in 0..1500 {

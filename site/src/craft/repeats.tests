@@ -1,21 +1,16 @@
 import ./loom { Loom }
-import ./skein_helpers { marks_of, resisted, speckled }
+import ./skein_helpers { even_bands, marks_of, resisted, speckled }
 
 fn widths(weft: Thread, rows: Rows) -> List<Int> {
   marks_of(weft).filter(mark => mark.rows == rows).map(mark => Int(mark.width))
 }
 
-// A pale band every so many columns, which is centered on the posts.
-fn banded(spacing: Int) -> Thread {
-  Thread.unwind(resisted((column, _) => (column + 2) % spacing < 5))
-}
-
 test "bands every 60 ends line up wherever two rows take a multiple of 60" {
-  expect widths(banded(20), 2) == [87, 117, 147, 177, 207, 237]
+  expect widths(even_bands(20), 2) == [87, 117, 147, 177, 207, 237]
 }
 
 test "bands every 90 ends line up somewhere else" {
-  expect widths(banded(30), 2) == [87, 132, 177, 222]
+  expect widths(even_bands(30), 2) == [87, 132, 177, 222]
 }
 
 test "a lopsided design lines up at the frame's width, and makes plaid at simple fractions of it" {
@@ -35,7 +30,7 @@ test "random speckles line up only at the width that they were tied at" {
 
 // This weaves the cloth, and compares each row with the one that the mark says it will match.
 test "the cloth lines up as well as each mark says" {
-  weft = banded(20)
+  weft = even_bands(20)
   for mark in marks_of(weft) {
     var trial = Loom(weft), same = 0
     trial.set_width(mark.width)

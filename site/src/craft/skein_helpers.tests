@@ -1,8 +1,13 @@
 // Skeins and threads for the tests to share.
 import random
+import ./patterns { Pattern }
 import ./repeats { Mark }
 import ./skein { Skein }
 import ./thread { Thread }
+
+pub fn skein_of(pattern: Pattern) -> Skein { pattern.picture(0).dyed() }
+
+pub fn thread_of(pattern: Pattern) -> Thread { Thread.unwind(skein_of(pattern)) }
 
 // A skein that's dipped in indigo, with ties wherever `is_tied` says for a column and a bundle.
 pub fn resisted(is_tied: fn(Int, Int) -> Bool) -> Skein {
@@ -13,6 +18,13 @@ pub fn resisted(is_tied: fn(Int, Int) -> Bool) -> Skein {
 
   dyed.dip(:indigo)
   dyed
+}
+
+// There's a pale band every so many columns, and one is centered on each post.
+pub fn is_in_band(column: Int, spacing: Int) -> Bool { (column + 2) % spacing < 5 }
+
+pub fn even_bands(spacing: Int) -> Thread {
+  Thread.unwind(resisted((column, _) => is_in_band(column, spacing)))
 }
 
 // A thread with no pattern, so that any stretch of it can be told from any other.

@@ -2,9 +2,12 @@ import ../craft/dye
 import ../craft/loom { Loom }
 import ../craft/patterns { Pattern }
 import ../craft/skein { Skein }
+import ../craft/skein_helpers { thread_of }
 import ../craft/thread { Thread }
 import ./brush { Brush, Fold, Touch }
-import ./weaving_helpers { Design, Detours, Dyeing, is_picture, wander, weave_rows }
+import ./weaving_helpers {
+  Design, Detours, Dyeing, is_picture, upright_bands, wander, weave_rows, weaver_of,
+}
 
 const easing_report = "Easing the turns at the edges, to bring the rows into line."
 const out_of_line = "Out of line: ease the turns to bring the picture back."
@@ -46,7 +49,7 @@ test "at 177, the loom says that it's lined up just when the rows to come are th
 // themselves.
 test "the report is true after each row of a drift that ends in line" (eases: Bool) {
   set_time_limit(8m)
-  var at_loom = Weaver(Loom(Thread.unwind(Pattern.stars.picture(0).dyed())))
+  var at_loom = weaver_of(:stars)
   at_loom.set_width(87)
   for _ in 0..6 {
     weave_rows(edit at_loom, 1)
@@ -54,11 +57,9 @@ test "the report is true after each row of a drift that ends in line" (eases: Bo
   }
 }
 
-fn thread_of(pattern: Pattern) -> Thread { Thread.unwind(pattern.picture(0).dyed()) }
-
 // The stars after two rows at 177, with the shuttle on the left.
 fn new_stars(eases: Bool) -> Weaver {
-  var at_loom = Weaver(Loom(thread_of(:stars)))
+  var at_loom = weaver_of(:stars)
   weave_rows(edit at_loom, 1)
   at_loom.eases = eases
   at_loom
@@ -158,7 +159,7 @@ fn line_at(edit at_loom: Weaver, width: Width) -> Text {
 fn tagged(at_loom: Weaver) -> List<Int> { at_loom.marks.map(mark => Int(mark.width)) }
 
 test "the lozenges stand out at 192, which has no tag and isn't eased" (eases: Bool) {
-  var at_loom = Weaver(Loom(thread_of(:lozenges)))
+  var at_loom = weaver_of(:lozenges)
   at_loom.eases = eases
   expect tagged(at_loom) == [87, 102, 117, 132, 147, 162, 177, 207, 237]
   expect line_at(edit at_loom, 191) == "Drifting: 14 ends wider than the mark at 177."
@@ -173,7 +174,7 @@ test "the lozenges stand out at 192, which has no tag and isn't eased" (eases: B
 }
 
 test "the lozenges stand out at 107, and the fish that follow them don't" {
-  var at_loom = Weaver(Loom(thread_of(:lozenges)))
+  var at_loom = weaver_of(:lozenges)
   expect line_at(edit at_loom, 107)
     == "No tag here, but 57% of the thread repeats after 660 ends, which is 6 rows."
   expect line_at(edit at_loom, 106) == "Drifting: 4 ends wider than the mark at 102."
@@ -198,18 +199,6 @@ test "a width that stands out has its figures three ends from a tag, and one end
   expect line_at(edit at_loom, 130) == "Drifting: 2 ends narrower than the mark at 132."
 }
 
-// Bands from the bottom bundle to the top, in indigo. Their columns are counted from 1.
-fn banded(brush: Brush, columns: [Int]) -> Weaver {
-  var work = Skein()
-  for column in columns {
-    (from, to) = (Touch { column: column - 1, bundle: 0 }, Touch { column: column - 1, bundle: 31 })
-    for spot in brush.covers(from, to) { work.set_tie(spot, true) }
-  }
-
-  work.dip(:indigo)
-  Weaver(Loom(Thread.unwind(work)))
-}
-
 fn gold_and_blue(at_loom: Weaver) -> (List<Int>, List<Int>) {
   gold = at_loom.marks.filter(mark => mark.rows == 2).map(mark => Int(mark.width))
   (gold, tagged(at_loom).filter(width => not gold.has(width)))
@@ -222,13 +211,13 @@ fn line_once_eased(edit at_loom: Weaver, width: Width) -> Text {
 }
 
 test "four upright bands have no tag at 155, where they're scattered" {
-  var at_loom = banded(Brush { fold: :unfolded }, [5, 20, 35, 50])
+  var at_loom = Weaver(Loom(upright_bands(Brush { fold: :unfolded }, [4, 19, 34, 49])))
   expect gold_and_blue(at_loom) == ([177], [87, 117, 237])
   expect line_once_eased(edit at_loom, 155) == "Drifting: 22 ends narrower than the mark at 177."
 }
 
 test "tiled bands have their tag at 207, where they're upright, and drift at 208" {
-  var at_loom = banded(Brush { fold: :tiles }, [7, 16])
+  var at_loom = Weaver(Loom(upright_bands(Brush { fold: :tiles }, [6, 15])))
   expect gold_and_blue(at_loom) == ([87, 132, 177, 222], [102, 117, 162, 192, 207])
   expect line_once_eased(edit at_loom, 207)
     == "Plaid: 96% of the thread repeats after 1260 ends, which is 6 rows."
@@ -236,7 +225,8 @@ test "tiled bands have their tag at 207, where they're upright, and drift at 208
 }
 
 test "a width that stands out isn't said to drift, even two ends from a tag" {
-  var at_loom = banded(Brush { is_broad: false, fold: :small_tiles }, [1, 5, 9])
+  var at_loom =
+    Weaver(Loom(upright_bands(Brush { is_broad: false, fold: :small_tiles }, [0, 4, 8])))
   expect gold_and_blue(at_loom).0.has(87)
   expect line_once_eased(edit at_loom, 89)
     == "No tag here, but 87% of the thread repeats after 552 ends, which is 6 rows."
@@ -248,7 +238,7 @@ test "the stars have no tag at 109" {
   expect line_once_eased(edit at_loom, 109) == "Drifting: 7 ends wider than the mark at 102."
 }
 
-type BandColumn = Int where 1 <= it <= 61
+type BandColumn = Int where 0 <= it <= 60
 type BandColumns = List<BandColumn> where 1 <= it.size <= 4
 
 // This looks only at the cloth. In a slanting lattice, each row is like the one a repeat before it,
@@ -258,7 +248,7 @@ test "at a suggested tag, bands stay upright all the way down the cloth" (
   columns: BandColumns,
 ) {
   set_time_limit(8m)
-  var at_loom = banded(Brush { fold }, columns)
+  var at_loom = Weaver(Loom(upright_bands(Brush { fold }, columns)))
   for mark in copy at_loom.marks {
     if mark.is_from_frame() { continue }
     _ = line_once_eased(edit at_loom, mark.width)
@@ -342,5 +332,5 @@ test "between the tags, the line is true of any design that follows the stars on
 
 test "between the tags, the line is true of every pattern in the book" {
   set_time_limit(8m)
-  for pattern in Pattern.all { expect_true_between_tags(Weaver(Loom(thread_of(pattern)))) }
+  for pattern in Pattern.all { expect_true_between_tags(weaver_of(pattern)) }
 }

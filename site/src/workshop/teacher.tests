@@ -1,5 +1,5 @@
 import ../craft/loom { Loom }
-import ../craft/skein_helpers { speckled }
+import ../craft/skein_helpers { speckled, thread_of }
 import ./opening
 
 type Class { teacher: Teacher, at_bench: Bench, at_loom: Weaver }
@@ -59,7 +59,7 @@ test "a pattern that's asked for starts a paused loom, and stays on it" {
   class.at_loom.is_paused = true
   class.teacher.make(:fish)
   class.wait(120)
-  expect class.at_loom.loom.weft == thread.Thread.unwind(Pattern.fish.picture(0).dyed())
+  expect class.at_loom.loom.weft == thread_of(:fish)
   expect not class.at_loom.is_paused and class.at_loom.loom.width == 177
 }
 

@@ -1,18 +1,16 @@
-import ../craft/patterns { Pattern }
 import ../craft/dye
+import ../craft/patterns { Pattern }
 import ../craft/sample { Sample }
-import ../craft/skein_helpers { resisted }
+import ../craft/skein_helpers { even_bands, is_in_band }
 import ./brush { Brush, Touch }
-import ./weaving_helpers { Design, Detours, Dyeing, is_picture, wander, weave_rows }
-
-fn weaving(pattern: Pattern) -> Weaver { Weaver(Loom(Thread.unwind(pattern.picture(1).dyed()))) }
+import ./weaving_helpers { Design, Detours, Dyeing, is_picture, wander, weave_rows, weaver_of }
 
 fn weave_for(edit weaver: Weaver, seconds: Int) {
   for _ in 0..seconds * 16 { weaver.step(1.0 / 16.0) }
 }
 
 test "rows come at the chosen pace, and not at all during a pause" {
-  var weaver = weaving(:stars)
+  var weaver = weaver_of(:stars)
   weave_for(edit weaver, 2)
   expect weaver.loom.row_count() == 1 + 10
   weaver.pace = :fast
@@ -23,7 +21,7 @@ test "rows come at the chosen pace, and not at all during a pause" {
 }
 
 test "the turns are eased at a marked width, if that's wanted" (eases: Bool) {
-  var weaver = weaving(:stars)
+  var weaver = weaver_of(:stars)
   weaver.eases = eases
   weaver.set_width(179)
   weave_for(edit weaver, 4)
@@ -76,16 +74,13 @@ test "a fine line in large tiles comes back after 24 rows at 178" {
   expect_way_back(weaver)
 }
 
-// A pale band every so many columns, which is centered on the posts.
-fn is_in_band(column: Int, spacing: Int) -> Bool { (column + 2) % spacing < 5 }
-
 test "at every gold tag, easing stands a thread's bands upright, wherever she has wandered" (
   is_wide: Bool,
   detours: Detours,
 ) {
   set_time_limit(4m)
   spacing = if is_wide { 30 } else { 20 }
-  var weaver = Weaver(Loom(Thread.unwind(resisted((column, _) => is_in_band(column, spacing)))))
+  var weaver = Weaver(Loom(even_bands(spacing)))
   gold = weaver.marks.filter(mark => mark.rows == 2)
   expect gold.size >= 4
   for mark in gold {
@@ -106,14 +101,14 @@ test "at every gold tag, easing stands a thread's bands upright, wherever she ha
 }
 
 test "a long day's weaving keeps only the newest rows" {
-  var weaver = weaving(:stripes)
+  var weaver = weaver_of(:stripes)
   weaver.pace = :fast
   weave_for(edit weaver, 100)
   expect weaver.loom.rows.size == rows_kept and weaver.loom.row_count() == 2401
 }
 
 test "the forecast is what's then woven, drifting or easing" {
-  var weaver = weaving(:lozenges)
+  var weaver = weaver_of(:lozenges)
   for width in [179, 147, 177] {
     weaver.set_width(width)
     (coming, first) = (weaver.forecast(15), weaver.loom.rows.size)
@@ -125,10 +120,10 @@ test "the forecast is what's then woven, drifting or easing" {
 test "a new thread starts from the left with its own marks, and spares the old rows" (
   is_odd: Bool,
 ) {
-  var weaver = weaving(:stars)
+  var weaver = weaver_of(:stars)
   weaver.set_width(200)
   weave_for(edit weaver, if is_odd { 2 } else { 1 })
-  (before, fresh) = (copy weaver.loom.rows, weaving(:lozenges))
+  (before, fresh) = (copy weaver.loom.rows, weaver_of(:lozenges))
   weaver.knot_on(fresh.loom.weft)
   expect weaver.loom.rows[..before.size] == before
   expect weaver.loom.rows.last() == fresh.loom.rows[0] and weaver.marks == fresh.marks
@@ -142,7 +137,7 @@ fn expect_swatch(edit weaver: Weaver, kept: Sample) {
 }
 
 test "the fish take the shuttle back at 133, and then come the stars' swatch at 132" {
-  var weaver = weaving(:fish)
+  var weaver = weaver_of(:fish)
   weaver.set_width(133)
   weave_rows(edit weaver, 4)
   weaver.is_paused = true
@@ -155,7 +150,7 @@ test "the fish take the shuttle back at 133, and then come the stars' swatch at 
 
 test "a sample weaves its swatch at a tag of any kind or between them, eased or not" (eases: Bool) {
   set_time_limit(2m)
-  var weaver = weaving(:fish)
+  var weaver = weaver_of(:fish)
   weaver.eases = eases
   for rows_before, width in [87, 102, 109, 117, 132, 177, 178, 237] {
     weaver.set_width(200)

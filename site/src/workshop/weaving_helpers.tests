@@ -2,10 +2,16 @@
 import ../craft/cloth { Row }
 import ../craft/dye { Dye }
 import ../craft/loom { Loom, Width }
+import ../craft/patterns { Pattern }
 import ../craft/skein { Skein }
+import ../craft/skein_helpers { thread_of }
 import ../craft/thread { Thread }
 import ./brush { Brush, Touch }
 import ./weaver { Weaver }
+
+fn tie_stroke(edit work: Skein, brush: Brush, from: Touch, to: Touch) {
+  for spot in brush.covers(from, to) { work.set_tie(spot, true) }
+}
 
 // One stroke, and then a dip.
 pub data Dyeing { brush: Brush, from: Touch, to: Touch, bath: Dye }
@@ -16,12 +22,25 @@ pub data Design { first: Dyeing, more: List<Dyeing> } where more.size <= 2
 pub fn Design.weft(self) -> Thread {
   var work = Skein()
   for dyeing in [@first] + @more {
-    for spot in dyeing.brush.covers(dyeing.from, dyeing.to) { work.set_tie(spot, true) }
+    tie_stroke(edit work, dyeing.brush, dyeing.from, dyeing.to)
     work.dip(dyeing.bath)
   }
 
   Thread.unwind(work)
 }
+
+// A stroke from the bottom bundle to the top at each of these columns, and then a dip in indigo.
+pub fn upright_bands(brush: Brush, columns: [Int]) -> Thread {
+  var work = Skein()
+  for column in columns {
+    tie_stroke(edit work, brush, Touch { column, bundle: 0 }, Touch { column, bundle: 31 })
+  }
+
+  work.dip(:indigo)
+  Thread.unwind(work)
+}
+
+pub fn weaver_of(pattern: Pattern) -> Weaver { Weaver(Loom(thread_of(pattern))) }
 
 // A spell of weaving at some width.
 pub data Detour { width: Width, eases: Bool, rows: Int } where 0 <= rows <= 40
