@@ -41,6 +41,7 @@ pub fn open_weaving(work: Skein) -> BrowserTab {
 }
 
 // ## At the bench
+// Every test counts columns and bundles from 0, as the code does. A chart numbers them from 1.
 
 pub fn choose_tools(tab: BrowserTab, size: Str, fold: Str) {
   tab.click(size)

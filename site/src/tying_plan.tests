@@ -12,11 +12,30 @@ import ./screen_helpers { hue }
 
 with test_tabs
 
-// The color on a step's chart, `up` of the way up a spot. All three are counted from 1.
+// Where things should be on a chart, in pixels. These aren't taken from the code that paints it.
+const chart_width = 790
+const chart_height = 556
+const grid_left = 44
+const grid_bottom = 520
+const spot_width = 12
+const spot_height = 16
+
+// On a download, a step is two lines of words and a chart, with a margin beside and below it.
+const margin = 48
+const line_height = 40
+const step_width = chart_width + margin
+const step_height = 2 * line_height + chart_height + margin
+
+// How far below a spot's top a tie's dot shows, and how far the shade does, clear of any dot.
+const at_dot = 8
+const below_dot = 14
+
+// The color on a step's chart, `up` of the way up a spot.
 fn on_chart(tab: BrowserTab, step: Int, column: Int, bundle: Int, up: F64) -> TestColor {
-  canvas = css(".step:nth-child({step}) canvas")
-  scale = tab.bounding_box(canvas).width / 790.0
-  (x, y) = (44.0 + (F64(column) - 0.5) * 12.0, 520.0 - (F64(bundle - 1) + up) * 16.0)
+  canvas = css(".step:nth-child({step + 1}) canvas")
+  scale = tab.bounding_box(canvas).width / F64(chart_width)
+  x = F64(grid_left) + (F64(column) + 0.5) * F64(spot_width)
+  y = F64(grid_bottom) - (F64(bundle) + up) * F64(spot_height)
   tab.color_at(canvas, x * scale, y * scale)
 }
 
@@ -35,10 +54,16 @@ fn downloaded(tab: BrowserTab) -> Png {
 }
 
 // The color `down` pixels below a spot's top. The charts are two abreast, and are found from the
-// bottom, since the heading's height depends on the font. `step` is counted from 0.
+// bottom, since the heading's height depends on the font.
 fn on_paper(paper: Png, steps: Int, step: Int, spot: Int, down: Int) -> TestColor {
-  bottom = paper.height - ((steps - 1) / 2 - step / 2) * 684 - 84
-  paper.color_at(98 + step % 2 * 838 + spot % 61 * 12, bottom - (spot / 61 + 1) * 16 + down)
+  steps_below = (steps - 1) / 2 - step / 2
+  chart_top = paper.height - steps_below * step_height - margin - chart_height
+  chart_left = margin + step % 2 * step_width
+  (column, bundle) = (spot % 61, spot / 61)
+  paper.color_at(
+    chart_left + grid_left + column * spot_width + spot_width / 2,
+    chart_top + grid_bottom - (bundle + 1) * spot_height + down,
+  )
 }
 
 fn dip_times(tab: BrowserTab, jar: Str, times: Int) {
@@ -51,12 +76,12 @@ fn open_plan(tab: BrowserTab) {
   choose(tab, 177, "Tying plan")
 }
 
-// The spots of one bundle, from one column to another. All three are counted from 1.
+// The spots of one bundle, from one column to another.
 fn spots_along(bundle: Int, first: Int, last: Int) -> List<Int> {
-  List.filled_by(last - first + 1, k => (bundle - 1) * 61 + first - 1 + k)
+  List.filled_by(last - first + 1, k => bundle * 61 + first + k)
 }
 
-const band = spots_along(17, 11, 41)
+const band = spots_along(16, 10, 40)
 
 fn is_shade(seen: TestColor, shade: Shade) -> Bool {
   color = colors.of_shade(shade).to_srgb()
@@ -81,21 +106,22 @@ fn expect_plan(tab: BrowserTab, baths: Int, steps: [Wanted]) {
   paper = downloaded(tab)
   for at, step in steps {
     for spot in 0..skein.spot_count {
-      expect (on_paper(paper, steps.size, at, spot, 8) == ink) == step.tied.has(spot)
-      expect is_shade(on_paper(paper, steps.size, at, spot, 14), step.shade_at(spot))
+      expect (on_paper(paper, steps.size, at, spot, at_dot) == ink) == step.tied.has(spot)
+      expect is_shade(on_paper(paper, steps.size, at, spot, below_dot), step.shade_at(spot))
     }
 
-    for (column, bundle) in [(10, 17), (11, 17), (31, 17), (41, 17), (42, 17), (20, 6), (21, 6)] {
-      spot = (bundle - 1) * 61 + column - 1
-      expect is_tied(tab, at + 1, column, bundle) == step.tied.has(spot)
-      expect is_shade(on_chart(tab, at + 1, column, bundle, 0.1), step.shade_at(spot))
+    for (column, bundle) in [(9, 16), (10, 16), (30, 16), (40, 16), (41, 16), (19, 5), (20, 5)] {
+      spot = bundle * 61 + column
+      expect is_tied(tab, at, column, bundle) == step.tied.has(spot)
+      expect is_shade(on_chart(tab, at, column, bundle, 0.1), step.shade_at(spot))
     }
   }
 
   // There's no room for another row above those charts, and nothing is beside an odd one.
-  expect paper.width == 48 + 2 * 838 and paper.height - steps.size.ceil_div(2) * 684 < 400
+  expect paper.width == margin + 2 * step_width
+  expect paper.height - steps.size.ceil_div(2) * step_height < 10 * line_height
   if steps.size % 2 == 1 {
-    expect on_paper(paper, steps.size, steps.size, 0, 14) == blank
+    expect on_paper(paper, steps.size, steps.size, 0, below_dot) == blank
   }
 }
 
@@ -121,7 +147,7 @@ test "a step's chart has all the dips of the step before, and its counts are sin
     Wanted { words: "1. Madder, 2 dips Tie 31 spots.", tied: band },
     Wanted {
       words: "2. Indigo, 2 dips Tie 10 spots, and untie 31.",
-      tied: spots_along(6, 11, 20),
+      tied: spots_along(5, 10, 19),
       earlier: [:madder, :madder],
       spared: band,
     },
@@ -153,7 +179,7 @@ test "a single spot is tied and untied, and a fourth dip isn't counted" {
   tab.click("Cut the ties")
   dip_times(tab, "walnut", 4)
   open_plan(tab)
-  spot = spots_along(17, 31, 31)
+  spot = spots_along(16, 30, 30)
   expect_plan(tab, 4, [
     Wanted { words: "1. Madder Tie 1 spot.", tied: spot },
     Wanted { words: "2. Walnut, 3 dips Untie 1 spot.", tied: [], earlier: [:madder], spared: spot },
@@ -205,7 +231,7 @@ fn store_sample(tab: BrowserTab, picture: Picture) {
 
 // The pixels of the heading and the instruction, on a download that has one step.
 fn painted_words(paper: Png) -> (List<u8>, List<u8>) {
-  (top, line) = ((paper.height - 684) * paper.width * 4, 40 * paper.width * 4)
+  (top, line) = ((paper.height - step_height) * paper.width * 4, line_height * paper.width * 4)
   (paper.pixels[top..top + line], paper.pixels[top + line..top + 2 * line])
 }
 
@@ -278,21 +304,22 @@ test "a plan goes by the finished shades, and not by the order that they were dy
     "3. Indigo Tie 10 spots.",
   ]
 
-  for (bundle, last) in [(17, 41), (6, 20)] {
-    expect [10, 11, last, last + 1].map(column => is_tied(tab, 3, column, bundle))
+  for (bundle, last) in [(16, 40), (5, 19)] {
+    expect [9, 10, last, last + 1].map(column => is_tied(tab, 2, column, bundle))
       == [false, true, true, false]
-    expect not is_tied(tab, 3, 11, bundle - 1) and not is_tied(tab, 3, 11, bundle + 1)
+    expect not is_tied(tab, 2, 10, bundle - 1) and not is_tied(tab, 2, 10, bundle + 1)
   }
 
-  expect not is_tied(tab, 1, 11, 17) and is_tied(tab, 2, 11, 17) and not is_tied(tab, 2, 11, 6)
+  expect not is_tied(tab, 0, 10, 16) and is_tied(tab, 1, 10, 16) and not is_tied(tab, 1, 10, 5)
 
   // The colors so far show round the ties.
-  expect [1, 2, 3].map(step => hue(on_chart(tab, step, 11, 6, 0.1))) == [:white, :yellow, :green]
-  expect hue(on_chart(tab, 3, 11, 17, 0.1)) == :yellow
+  expect [0, 1, 2].map(step => hue(on_chart(tab, step, 10, 5, 0.1))) == [:white, :yellow, :green]
+  expect hue(on_chart(tab, 2, 10, 16, 0.1)) == :yellow
 
   paper = downloaded(tab)
-  expect List.filled_by(1952, spot => spot).filter(spot => on_paper(paper, 3, 2, spot, 8) == ink)
-    == List.filled_by(10, k => 5 * 61 + 10 + k) + List.filled_by(31, k => 16 * 61 + 10 + k)
+  spots = List.filled_by(skein.spot_count, spot => spot)
+  expect spots.filter(spot => on_paper(paper, 3, 2, spot, at_dot) == ink)
+    == spots_along(5, 10, 19) + band
 }
 
 fn expect_charts(paper: Png, pattern: Pattern, baths: [Dye]) {
@@ -300,8 +327,8 @@ fn expect_charts(paper: Png, pattern: Pattern, baths: [Dye]) {
   for spot, wanted in pattern.picture(0).shades {
     var shade = dye.undyed
     for at, bath in baths {
-      expect is_shade(on_paper(paper, baths.size, at, spot, 14), shade)
-      if on_paper(paper, baths.size, at, spot, 8) != ink { shade = dye.dipped(shade, bath) }
+      expect is_shade(on_paper(paper, baths.size, at, spot, below_dot), shade)
+      if on_paper(paper, baths.size, at, spot, at_dot) != ink { shade = dye.dipped(shade, bath) }
     }
 
     expect shade == wanted
@@ -331,7 +358,7 @@ test "a white skein needs no dyeing" {
   for control in ["New skein", "Weave it", "Keep this cloth"] { tab.click(control) }
   choose(tab, 177, "Tying plan")
   expect tab.has_text(css(".summary"), "needs no dyeing") and tab.count(css(".step")) == 0
-  expect downloaded(tab).height < chart.height
+  expect downloaded(tab).height < chart_height
 }
 
 // A slanting line across the only sample's swatch, and what its plan says.
