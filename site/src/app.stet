@@ -15,15 +15,14 @@ import ./sample_book
 import ./scene/scene { Scene }
 import ./shelf
 import ./studio
-import ./unfinished
 import ./workshop/bench { Bench }
 
 // A sample never changes or leaves the book, unless the student renames it or agrees to remove it.
-claim never uses Storage.set except [shelf.keep, shelf.rename, shelf.remove, unfinished.save]
+claim never uses Storage.set except [shelf.keep, shelf.rename, shelf.remove, studio.save_skein]
 claim before shelf.remove(_) { dialog.confirm returned true }
 
 // The only skein that's ever saved is one that the bench has given as the student's change.
-claim before unfinished.save(work) {
+claim before studio.save_skein(work) {
   any Bench.take_to_save returned some(given) { given == work }
 }
 

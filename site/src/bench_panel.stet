@@ -1,9 +1,9 @@
 // The controls for tying and dyeing.
 import icons { Icon }
 import ./arrow_pad { ArrowPad }
+import ./browser_storage { why_refused }
 import ./craft/dye { Dye }
 import ./studio
-import ./unfinished
 import ./workshop/brush { Brush, Fold, Touch }
 
 pub view BenchPanel() {
@@ -11,9 +11,9 @@ pub view BenchPanel() {
     <Tools/>
     <div class="bench-room">
       <div id="bench">
-        if unfinished.is_unsaved {
+        if studio.is_unsaved {
           <p class="unsaved" role="alert">
-            <b>"Your skein isn't saved."</b>" The browser's storage is full or switched off."
+            <b>"Your skein isn't saved."</b>" {why_refused}"
           </p>
         }
         <SkeinSurface/>

@@ -3,6 +3,7 @@ import browser
 import icons { Icon }
 import widgets/dialog
 import widgets/toasts
+import ./browser_storage { why_refused }
 import ./craft/loom
 import ./craft/sample { Sample }
 import ./scene/swatch
@@ -10,8 +11,6 @@ import ./shelf
 import ./studio
 import ./tying_plan { TyingPlan }
 import ./workshop/book { Entry, Refusal, most_samples }
-
-const no_storage = "The browser's storage is full or switched off."
 
 pub var is_open = false
 
@@ -38,7 +37,7 @@ fn reason(refusal: Refusal) -> Text {
   match refusal {
     :already_kept => "This cloth is already in the book, at this width."
     :full => "The book is full. Remove one of its {most_samples} samples to keep this cloth."
-    :not_saved => "This cloth couldn't be saved. {no_storage}"
+    :not_saved => "This cloth couldn't be saved. {why_refused}"
   }
 }
 
@@ -113,7 +112,7 @@ fn rename(id: Str, name: Str) {
 action say_name_is_unsaved() {
   skip if running
 
-  toasts.show("That name couldn't be saved. {no_storage}", kind: :warning, duration: 5s)
+  toasts.show("That name couldn't be saved. {why_refused}", kind: :warning, duration: 5s)
   await sleep(5s)
 }
 

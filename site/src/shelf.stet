@@ -3,13 +3,11 @@
 import json
 import page
 import storage
+import ./browser_storage { area }
 import ./craft/sample { Sample }
 import ./workshop/book { Entry, Refusal }
 
 const prefix = "sample/"
-
-// Unlike `:local`, this area outlasts a crash of the browser.
-const area = page.StorageArea.unsent
 
 // Each is under its key, and the newest is first.
 pub var entries = read_all()

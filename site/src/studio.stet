@@ -10,8 +10,11 @@ import ./workshop/opening
 import ./workshop/teacher { Teacher }
 import ./workshop/weaver { Pace }
 
+live saved = unfinished.saved_skein(on.recover: reopen_with(value))
+pub live is_unsaved = @saved.is_unsaved
+
 pub var at_loom = opening.at_loom()
-pub var at_bench = opening.at_bench()
+pub var at_bench = bench_for(@saved.read())
 pub var teacher = Teacher(u32.wrap(Random.below(1_000_000)))
 
 pub fn step(seconds: F32) {
@@ -20,20 +23,32 @@ pub fn step(seconds: F32) {
   @teacher.step(edit @at_bench, edit @at_loom, seconds)
 }
 
-// Someone who has asked for less motion finds the workshop at rest. After a crash, this starts
-// again once the student's skein has been put back.
-task open_up {
-  restart on unfinished.left_last_time
+// ## Opening
 
-  has_own_work = unfinished.left_last_time != Skein()
-  @at_bench = if has_own_work { Bench(unfinished.left_last_time) } else { opening.at_bench() }
-  @teacher.stand_back()
+// A white skein with no ties is no work to come back to.
+fn bench_for(work: Skein) -> Bench {
+  if work == Skein() { opening.at_bench() } else { Bench(work) }
+}
+
+task open_up { begin_visit() }
+
+// Someone who has asked for less motion finds the workshop at rest.
+fn begin_visit() {
   if Window.matches_media("(prefers-reduced-motion: reduce)") {
     @at_loom.is_paused = true
-  } else if not has_own_work {
+  } else if @at_bench.owner == :teacher {
     @teacher.demonstrate(@at_loom)
   }
 }
+
+// After a crash, the visit begins again with the skein that the browser has put back.
+fn reopen_with(work: Skein) {
+  @at_bench = bench_for(work)
+  @teacher.stand_back()
+  begin_visit()
+}
+
+// ## Asking the teacher
 
 pub fn ask_for(pattern: Pattern) {
   @at_bench.begin_undo_group()
@@ -54,9 +69,12 @@ pub fn set_demonstrating(is_wanted: Bool) {
 fn by_student<R>(act: fn(edit Bench) -> R) -> R {
   @teacher.stand_back()
   outcome = act(edit @at_bench)
-  if @at_bench.take_to_save() is some(work) { unfinished.save(work) }
+  if @at_bench.take_to_save() is some(work) { save_skein(work) }
   outcome
 }
+
+// app.stet claims that a skein is saved only by this, and only when the bench has given it.
+pub fn save_skein(work: Skein) { @saved.save(work) }
 
 // No handler forgets to save a change.
 tested claim @at_bench.to_save is none

@@ -1,39 +1,44 @@
 // Keeps the frame's skein in the browser, as the student last left it.
-import page
 import storage
+import ./browser_storage { area }
 import ./craft/skein { Skein }
+import ./save_stamp
 
-// Unlike `:local`, this area outlasts a crash of the browser.
-live kept =
-  storage.slot("skein", Skein(), area: :unsent, shows_notice: false, on.outside_change: recover())
+// `on.recover` hears of a skein that a crash had taken, once the browser has put it back.
+pub helper saved_skein(on.recover: Skein) {
+  // ## Saving
 
-// Earlier versions of the page saved it here. That counts until a skein is saved in the new place.
-live earlier = storage.slot("skein", Skein())
+  live slot =
+    storage.slot("skein", Skein(), area: area, shows_notice: false, on.outside_change: recover())
 
-// What a crash took is put back a moment after the page opens, and looks just like another tab's
-// save. To tell them apart, each save also leaves a new stamp, where nothing is ever put back.
-const stamp_key = "skein-stamp"
-var stamp_at_opening = Storage.get(:local, stamp_key)
-var is_changed_here = false
+  // Whether the browser refused the student's latest change in this tab.
+  pub var is_unsaved = false
 
-// The skein that was saved before this page opened, or else a white one.
-pub var left_last_time = read()
+  pub fn save(work: Skein) {
+    save_stamp.renew()
+    @slot.set(work)
+    @is_unsaved = @slot.has_failed
+  }
 
-// Whether the browser refused the student's latest change in this tab.
-pub var is_unsaved = false
+  // ## Reading
 
-fn read() -> Skein {
-  if @kept.found is none and not @kept.is_unreadable { @earlier.value } else { @kept.value }
-}
+  // Earlier versions of the page saved it here. That counts until one is saved in the new place.
+  live older_slot = storage.slot("skein", Skein())
 
-fn recover() {
-  is_from_crash = Storage.get(:local, stamp_key) == @stamp_at_opening
-  if is_from_crash and not @is_changed_here { @left_last_time = read() }
-}
+  // It's a white skein if none is saved, or it can't be read.
+  pub fn read() -> Skein {
+    if @slot.found is none and not @slot.is_unreadable { @older_slot.value } else { @slot.value }
+  }
 
-pub fn save(work: Skein) {
-  @is_changed_here = true
-  _ = Storage.set(:local, stamp_key, page.uuid())
-  @kept.set(work)
-  @is_unsaved = @kept.has_failed
+  // ## Recovering from a crash
+
+  var opened_with = read()
+
+  // What a crash took is put back a moment after the page opens. That looks just like another
+  // tab's save, except that it leaves no stamp.
+  fn recover() {
+    if save_stamp.is_renewed() or read() == @opened_with { return }
+    @opened_with = read()
+    on.recover(@opened_with)
+  }
 }
