@@ -1,5 +1,7 @@
-import test_tabs { css, open_tab }
+import test_tabs { css, open_tab, wait }
 import ./book_helpers { keep_at, last_notice, on_sample, remove_sample, widths, widths_in_book }
+import ./page_helpers { make_indigo_skein, open_page }
+import ./saving_helpers { expect_indigo_skein }
 
 with test_tabs
 
@@ -124,6 +126,27 @@ test "a sample stays unless the student says to remove it" {
   expect widths(tab) == []
   tab.click("Close")
   expect tab.value("Width") == "132"
+}
+
+test "removing a sample leaves the others, their names and the saved skein" {
+  set_time_limit(8m)
+  tab = open_page()
+  for width in [100, 132, 178] { keep_at(tab, width) }
+  tab.click("Sample book")
+  for (width, name) in [(100, "One"), (132, "Two"), (178, "Three")] {
+    tab.type(on_sample(width, "Name"), name)
+  }
+
+  tab.click("Close")
+  wait(6s)
+  make_indigo_skein(tab)
+  tab.click("Sample book")
+  remove_sample(tab, 132)
+  tab.reload()
+  expect_indigo_skein(tab)
+  tab.click("Sample book")
+  expect widths(tab).map(width => (width, tab.value(on_sample(width, "Name"))))
+    == [(178, "Three"), (100, "One")]
 }
 
 test "a full book or a full browser refuses a cloth, and loses no sample" {

@@ -1,3 +1,4 @@
+// The warning that the frame's skein isn't saved: when it shows, and where.
 import random
 import test_tabs { BrowserTab, css, open_tab, wait }
 import ./book_helpers { widths_in_book }
@@ -13,6 +14,16 @@ fn warning() -> Text { css("[role=alert]", showing: "saved") }
 
 fn dismiss_notices(tab: BrowserTab) {
   while tab.is_visible("Dismiss") { tab.click("Dismiss") }
+}
+
+test "the bench still works if the browser won't save, and the page says so" {
+  set_time_limit(8m)
+  tab = open_tab("/")
+  tab.set_storage_full(true)
+  tab.click("Dip in madder")
+  expect tab.is_enabled("Undo") and tab.is_disabled("Weave it") and saved_skein(tab) is none
+  expect tab.texts(warning())
+    == ["Your skein isn't saved. The browser's storage is full or switched off."]
 }
 
 test "the page says that the skein isn't saved, until a change to it is" {
@@ -32,6 +43,23 @@ test "the page says that the skein isn't saved, until a change to it is" {
   expect not tab.is_visible(warning())
   tab.reload()
   expect saved_skein(tab)?.ties.count(is_tied => is_tied) == 2 + 3 + 4
+}
+
+test "the warning outlasts freed storage, the teacher's work and a kept cloth, but not a reload" {
+  set_time_limit(8m)
+  tab = open_page()
+  tab.set_storage_full(true)
+  stroke(tab, 3, 9, 4)
+  tab.set_storage_full(false)
+  wait(1m)
+  expect tab.is_visible(warning())
+  have_teacher_make(tab, "Fish")
+  for control in ["Weave it", "Keep this cloth"] { tab.click(control) }
+  expect tab.is_visible(warning())
+
+  tab.reload()
+  expect not tab.is_visible(warning()) and saved_skein(tab) is none
+  expect tab.is_checked("Let her carry on") and widths_in_book(tab) == [177]
 }
 
 type Move = tie | dip | new_skein | undo | fill | free | pause | other_tab
@@ -91,20 +119,12 @@ test "in a window of any shape, the warning covers no control and moves nothing"
     for height in [340, 600, 700, 1080] {
       for either in [tab, saving] { either.resize(width, height) }
       (box, boxes) = (tab.bounding_box(warning()), tab.bounding_boxes(controls))
+      expect boxes.has(tab.bounding_box("Keep this cloth"))
       expect not boxes.any(control => control.overlaps(box))
       expect box.x >= 0.0 and box.x + box.width <= F64(width)
       expect boxes == saving.bounding_boxes(controls)
     }
   }
-}
-
-test "the warning doesn't cover Keep this cloth" {
-  set_time_limit(8m)
-  tab = open_tab("/")
-  tab.resize(1100, 700)
-  tab.set_storage_full(true)
-  stroke(tab, 3, 4, 4)
-  expect not tab.bounding_box(warning()).overlaps(tab.bounding_box("Keep this cloth"))
 }
 
 test "on a phone, the warning is in view whether the skein is at the foot of the screen or its top" {
@@ -118,21 +138,4 @@ test "on a phone, the warning is in view whether the skein is at the foot of the
     box = tab.bounding_box(warning())
     expect box.y >= 0.0 and box.y + box.height <= 800.0
   }
-}
-
-test "the warning outlasts freed storage, the teacher's work and a kept cloth, but not a reload" {
-  set_time_limit(8m)
-  tab = open_page()
-  tab.set_storage_full(true)
-  stroke(tab, 3, 9, 4)
-  tab.set_storage_full(false)
-  wait(1m)
-  expect tab.is_visible(warning())
-  have_teacher_make(tab, "Fish")
-  for control in ["Weave it", "Keep this cloth"] { tab.click(control) }
-  expect tab.is_visible(warning())
-
-  tab.reload()
-  expect not tab.is_visible(warning()) and saved_skein(tab) is none
-  expect tab.is_checked("Let her carry on") and widths_in_book(tab) == [177]
 }
