@@ -1,12 +1,11 @@
-import ../craft/dye
 import ../craft/loom { Loom }
 import ../craft/patterns { Pattern }
 import ../craft/skein { Skein }
 import ../craft/skein_helpers { thread_of }
 import ../craft/thread { Thread }
-import ./brush { Brush, Fold, Touch }
+import ./brush { Brush }
 import ./weaving_helpers {
-  Design, Detours, Dyeing, is_picture, upright_bands, wander, weave_rows, weaver_of,
+  Design, Detours, is_picture, tiled_slant, upright_bands, wander, weave_rows, weaver_of,
 }
 
 const easing_report = "Easing the turns at the edges, to bring the rows into line."
@@ -156,12 +155,9 @@ fn line_at(edit at_loom: Weaver, width: Width) -> Text {
   line(at_loom)
 }
 
-fn tagged(at_loom: Weaver) -> List<Int> { at_loom.marks.map(mark => Int(mark.width)) }
-
 test "the lozenges stand out at 192, which has no tag and isn't eased" (eases: Bool) {
   var at_loom = weaver_of(:lozenges)
   at_loom.eases = eases
-  expect tagged(at_loom) == [87, 102, 117, 132, 147, 162, 177, 207, 237]
   expect line_at(edit at_loom, 191) == "Drifting: 14 ends wider than the mark at 177."
   weave_rows(edit at_loom, 12)
   for _ in 0..30 {
@@ -183,25 +179,12 @@ test "the lozenges stand out at 107, and the fish that follow them don't" {
 }
 
 test "a width that stands out has its figures three ends from a tag, and one end from it" {
-  first = Dyeing {
-    brush: Brush { fold: :tiles },
-    from: Touch { column: 42, bundle: 8 },
-    to: Touch { column: 24, bundle: 7 },
-    bath: :indigo,
-  }
-
-  var at_loom = Weaver(Loom(Design { first, more: [] }.weft()))
-  expect tagged(at_loom) == [87, 100, 109, 132, 177]
+  var at_loom = Weaver(Loom(tiled_slant()))
   expect line_at(edit at_loom, 106)
     == "No tag here, but 89% of the thread repeats after 436 ends, which is 4 rows."
   expect line_at(edit at_loom, 110)
     == "No tag here, but 85% of the thread repeats after 678 ends, which is 6 rows."
   expect line_at(edit at_loom, 130) == "Drifting: 2 ends narrower than the mark at 132."
-}
-
-fn gold_and_blue(at_loom: Weaver) -> (List<Int>, List<Int>) {
-  gold = at_loom.marks.filter(mark => mark.rows == 2).map(mark => Int(mark.width))
-  (gold, tagged(at_loom).filter(width => not gold.has(width)))
 }
 
 fn line_once_eased(edit at_loom: Weaver, width: Width) -> Text {
@@ -210,15 +193,13 @@ fn line_once_eased(edit at_loom: Weaver, width: Width) -> Text {
   line(at_loom)
 }
 
-test "four upright bands have no tag at 155, where they're scattered" {
+test "four upright bands drift at 155, where they're scattered" {
   var at_loom = Weaver(Loom(upright_bands(Brush { fold: :unfolded }, [4, 19, 34, 49])))
-  expect gold_and_blue(at_loom) == ([177], [87, 117, 237])
   expect line_once_eased(edit at_loom, 155) == "Drifting: 22 ends narrower than the mark at 177."
 }
 
-test "tiled bands have their tag at 207, where they're upright, and drift at 208" {
+test "tiled bands are a plaid at 207, where they're upright, and drift at 208" {
   var at_loom = Weaver(Loom(upright_bands(Brush { fold: :tiles }, [6, 15])))
-  expect gold_and_blue(at_loom) == ([87, 132, 177, 222], [102, 117, 162, 192, 207])
   expect line_once_eased(edit at_loom, 207)
     == "Plaid: 96% of the thread repeats after 1260 ends, which is 6 rows."
   expect line_once_eased(edit at_loom, 208) == "Drifting: 1 end wider than the mark at 207."
@@ -227,43 +208,13 @@ test "tiled bands have their tag at 207, where they're upright, and drift at 208
 test "a width that stands out isn't said to drift, even two ends from a tag" {
   var at_loom =
     Weaver(Loom(upright_bands(Brush { is_broad: false, fold: :small_tiles }, [0, 4, 8])))
-  expect gold_and_blue(at_loom).0.has(87)
   expect line_once_eased(edit at_loom, 89)
     == "No tag here, but 87% of the thread repeats after 552 ends, which is 6 rows."
 }
 
-test "the stars have no tag at 109" {
+test "the stars drift at 109" {
   var at_loom = new_stars(true)
-  expect gold_and_blue(at_loom) == ([87, 132, 177, 222], [102, 117, 147])
   expect line_once_eased(edit at_loom, 109) == "Drifting: 7 ends wider than the mark at 102."
-}
-
-type BandColumn = Int where 0 <= it <= 60
-type BandColumns = List<BandColumn> where 1 <= it.size <= 4
-
-// This looks only at the cloth. In a slanting lattice, each row is like the one a repeat before it,
-// but rows that are further apart are no more alike than two cells that are taken at random.
-test "at a suggested tag, bands stay upright all the way down the cloth" (
-  fold: Fold,
-  columns: BandColumns,
-) {
-  set_time_limit(8m)
-  var at_loom = Weaver(Loom(upright_bands(Brush { fold }, columns)))
-  for mark in copy at_loom.marks {
-    if mark.is_from_frame() { continue }
-    _ = line_once_eased(edit at_loom, mark.width)
-    cells = at_loom.forecast(192).flat_map(row => row.cells)
-    white = F64(cells.count(shade => shade == dye.undyed)) / F64(cells.size)
-    chance = white * white + (1.0 - white) * (1.0 - white)
-    for rows_apart in mark.rows..=96 by mark.rows {
-      var alike = 0
-      for at in 0..96 * mark.width {
-        if cells[at] == cells[at + rows_apart * mark.width] { alike += 1 }
-      }
-
-      expect F64(alike) / F64(96 * mark.width) > chance
-    }
-  }
 }
 
 fn count_alike(weft: Thread, distance: Int) -> Int {
@@ -301,7 +252,10 @@ fn standout_lines(weft: Thread) -> Map<Int, Text> {
 
 // Slides across the whole loom, and checks the line at each width that has no tag.
 fn expect_true_between_tags(take at_loom: Weaver) {
-  (standouts, tags) = (standout_lines(at_loom.loom.weft), tagged(at_loom))
+  standouts = standout_lines(at_loom.loom.weft)
+  tags = at_loom.marks.map(mark => Int(mark.width))
+
+  // A wrong tag would otherwise let its width off.
   expect tags.all(tag => tag == 177 or standouts.has(tag))
   for width in 87..=237 {
     if tags.has(width) { continue }

@@ -2,8 +2,10 @@ import ../craft/dye
 import ../craft/patterns { Pattern }
 import ../craft/sample { Sample }
 import ../craft/skein_helpers { even_bands, is_in_band }
-import ./brush { Brush, Touch }
-import ./weaving_helpers { Design, Detours, Dyeing, is_picture, wander, weave_rows, weaver_of }
+import ./brush { Brush, Fold, Touch }
+import ./weaving_helpers {
+  Design, Detours, Dyeing, is_picture, upright_bands, wander, weave_rows, weaver_of,
+}
 
 fn weave_for(edit weaver: Weaver, seconds: Int) {
   for _ in 0..seconds * 16 { weaver.step(1.0 / 16.0) }
@@ -100,6 +102,35 @@ test "at every gold tag, easing stands a thread's bands upright, wherever she ha
   }
 }
 
+type BandColumn = Int where 0 <= it <= 60
+type BandColumns = List<BandColumn> where 1 <= it.size <= 4
+
+// This looks only at the cloth. In a slanting lattice, each row is like the one a repeat before it,
+// but rows that are further apart are no more alike than two cells that are taken at random.
+test "at a suggested tag, bands stay upright all the way down the cloth" (
+  fold: Fold,
+  columns: BandColumns,
+) {
+  set_time_limit(8m)
+  var weaver = Weaver(Loom(upright_bands(Brush { fold }, columns)))
+  for mark in copy weaver.marks {
+    if mark.is_from_frame() { continue }
+    weaver.set_width(mark.width)
+    weave_rows(edit weaver, 30)
+    cells = weaver.forecast(192).flat_map(row => row.cells)
+    white = F64(cells.count(shade => shade == dye.undyed)) / F64(cells.size)
+    chance = white * white + (1.0 - white) * (1.0 - white)
+    for rows_apart in mark.rows..=96 by mark.rows {
+      var alike = 0
+      for at in 0..96 * mark.width {
+        if cells[at] == cells[at + rows_apart * mark.width] { alike += 1 }
+      }
+
+      expect F64(alike) / F64(96 * mark.width) > chance
+    }
+  }
+}
+
 test "a long day's weaving keeps only the newest rows" {
   var weaver = weaver_of(:stripes)
   weaver.pace = :fast
@@ -152,9 +183,18 @@ test "a sample weaves its swatch at a tag of any kind or between them, eased or 
   set_time_limit(2m)
   var weaver = weaver_of(:fish)
   weaver.eases = eases
-  for rows_before, width in [87, 102, 109, 117, 132, 177, 178, 237] {
+  var rows_of_tags = Set<Int>()
+  cloths = [87, 102, 109, 117, 132, 177, 178, 237].map(width => (Pattern.stars, width))
+    + [(Pattern.lozenges, 132)]
+  for rows_before, (pattern, width) in cloths {
     weaver.set_width(200)
     weave_rows(edit weaver, rows_before)
-    expect_swatch(edit weaver, Sample { picture: Pattern.stars.picture(0), width })
+    expect_swatch(edit weaver, Sample { picture: pattern.picture(0), width })
+    if weaver.marks.first_where(mark => mark.width == width) is some(mark) {
+      rows_of_tags.add(mark.rows)
+    }
   }
+
+  // The stars have no tag of four rows, which is why the lozenges are here.
+  expect [2, 4, 6].all(rows => rows_of_tags.has(rows))
 }

@@ -40,6 +40,18 @@ pub fn upright_bands(brush: Brush, columns: [Int]) -> Thread {
   Thread.unwind(work)
 }
 
+// A broad stroke in large tiles, whose thread stands out at several widths that are close together.
+pub fn tiled_slant() -> Thread {
+  first = Dyeing {
+    brush: Brush { fold: :tiles },
+    from: Touch { column: 42, bundle: 8 },
+    to: Touch { column: 24, bundle: 7 },
+    bath: :indigo,
+  }
+
+  Design { first, more: [] }.weft()
+}
+
 pub fn weaver_of(pattern: Pattern) -> Weaver { Weaver(Loom(thread_of(pattern))) }
 
 // A spell of weaving at some width.
