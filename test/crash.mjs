@@ -90,7 +90,7 @@ try {
   await until(`!${button("Cut the ties")}.disabled`)
   assert.match(await read(`document.querySelector(".caption").textContent`), /^Tie off a color/)
   assert(await read(`${button("Undo")}.disabled`))
-  assert.equal(await read(`document.querySelector(".book-heading input").checked`), false)
+  assert.equal(await read(`document.querySelector(".patterns-heading input").checked`), false)
 } finally {
   await kill()
   server.close()

@@ -10,11 +10,11 @@ import ./double_click
 import ./help { Help }
 import ./loom_panel { LoomPanel }
 import ./magnifier
-import ./pattern_book { Caption, PatternBook }
 import ./sample_book
 import ./scene/scene { Scene }
 import ./shelf
 import ./studio
+import ./teacher_panel { Caption, TeacherPanel }
 import ./workshop/bench { Bench }
 
 // A sample never changes or leaves the book, unless the student renames it or agrees to remove it.
@@ -75,7 +75,7 @@ view Page() {
       </header>
       <Caption/>
       <BenchPanel/>
-      <PatternBook/>
+      <TeacherPanel/>
     </section>
     <LoomPanel/>
     <div

@@ -24,8 +24,8 @@ test "the loom weaves stars, from the fell downward" {
   expect on_loom(tab, -35.0, 150.0) == :dark
 }
 
-// Where the shuttle's pale wood is, to the nearest ten ends.
-fn shuttle_heights(tab: BrowserTab) -> List<Int> {
+// How far across the loom the shuttle's pale wood is, to the nearest ten ends.
+fn shuttle_places(tab: BrowserTab) -> List<Int> {
   List.filled_by(21, k => k * 10 - 10).filter(x => color_on_loom(tab, F64(x), 75.3).r > 140)
 }
 
@@ -33,10 +33,10 @@ test "the dyed thread runs from the reel, and the shuttle crosses the warp" {
   set_time_limit(8m)
   tab = open_workshop()
   draw(tab)
-  first = shuttle_heights(tab)
+  first = shuttle_places(tab)
   wait(100ms)
   draw(tab)
-  second = shuttle_heights(tab)
+  second = shuttle_places(tab)
   expect List.filled_by(9, k => on_loom(tab, 19.0, 33.0 + F64(k) * 0.5)).any(is_dyed)
   expect 1 <= first.size <= 3 and 1 <= second.size <= 3 and first != second
   expect List

@@ -1,4 +1,5 @@
-// The page's state, and everything that can be done to it.
+// The page's one bench, loom and teacher, and everything that can be done to them. shelf.stet has
+// the sample book's state, and unfinished.stet the saved skein's.
 import ./craft/dye { Dye }
 import ./craft/loom
 import ./craft/patterns { Pattern }
@@ -10,7 +11,7 @@ import ./workshop/opening
 import ./workshop/teacher { Teacher }
 import ./workshop/weaver { Pace }
 
-live saved = unfinished.saved_skein(on.recover: reopen_with(value))
+live saved = unfinished.skein_store(on.recover: reopen_with(value))
 pub live is_unsaved = @saved.is_unsaved
 
 pub var at_loom = opening.at_loom()

@@ -5,7 +5,7 @@ import ./craft/skein { Skein }
 import ./save_stamp
 
 // `on.recover` hears of a skein that a crash had taken, once the browser has put it back.
-pub helper saved_skein(on.recover: Skein) {
+pub helper skein_store(on.recover: Skein) {
   // ## Saving
 
   live slot =

@@ -1,5 +1,5 @@
-// The pattern book. A motif is drawn with one letter for each spot, and only as much of it as its
-// symmetry leaves to be said.
+// The teacher's patterns. A motif is drawn with one letter for each spot, and only as much of it as
+// its symmetry leaves to be said.
 import random
 import ./dye { Shade, shade_of }
 import ./recipe { Picture }

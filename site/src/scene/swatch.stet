@@ -1,4 +1,5 @@
-// A sample's swatch. It never moves, so it's painted once with a pen, and outlasts a lost GPU.
+// A sample's swatch. It never moves, so it's painted once with a pen. A lost GPU can leave it blank
+// until the book is opened again.
 import browser
 import math { tau }
 import shading { Rgb, noise, vec2 }

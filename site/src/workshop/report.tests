@@ -284,7 +284,7 @@ test "between the tags, the line is true of any design that follows the stars on
   expect_true_between_tags(at_loom)
 }
 
-test "between the tags, the line is true of every pattern in the book" {
+test "between the tags, the line is true of each of the teacher's patterns" {
   set_time_limit(8m)
   for pattern in Pattern.all { expect_true_between_tags(weaver_of(pattern)) }
 }

@@ -1,5 +1,5 @@
-// The teacher will dye any pattern in the book and put it on the loom. While she's demonstrating,
-// she goes through the whole book, dyeing each skein while the one before is woven.
+// The teacher will dye any of her patterns and put it on the loom. While she's demonstrating,
+// she goes through them all, dyeing each skein while the one before is woven.
 import ../craft/patterns { Pattern }
 import ../craft/thread
 import ./bench { Bench }

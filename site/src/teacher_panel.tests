@@ -14,7 +14,7 @@ test "the hints lead a student through tying, dipping and weaving" {
   expect tab.is_visible("Tie off a color to keep it and dip again, or weave it.")
 }
 
-test "a pattern from the book is dyed on the frame, and the loom gets that thread's marks" {
+test "a pattern that's asked for is dyed on the frame, and the loom gets that thread's marks" {
   set_time_limit(8m)
   tab = open_workshop()
   tab.click("Fish")

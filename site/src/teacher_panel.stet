@@ -18,9 +18,9 @@ fn hint(work: Skein) -> Text {
   "Drag across the skein to tie off what should stay white."
 }
 
-pub view PatternBook() {
+pub view TeacherPanel() {
   <div>
-    <div class="book-heading">
+    <div class="patterns-heading">
       <h2>"Or ask the teacher for"</h2>
       <label>
         <input
@@ -32,7 +32,7 @@ pub view PatternBook() {
         "Let her carry on"
       </label>
     </div>
-    <div class="book" role="group" aria-label="Pattern book">
+    <div class="patterns" role="group" aria-label="Pattern book">
       for pattern in Pattern.all {
         <button class="small" on.click={studio.ask_for(pattern)}>{pattern.label}</button>
       }
